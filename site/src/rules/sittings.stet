@@ -1,0 +1,136 @@
+// A sitting is all the throws that are made at one target. Each goes through its phases just once.
+import ./flights { Flight }
+import ./targets { Cutout, Target }
+import ./throws { Throw }
+
+// A flight is shown this many times slower than life.
+const slow_motion = 2.4
+
+pub type Phase = flying | flashing | falling | cutting | laying | finished
+
+// One throw as it plays out. `seconds` is how long it has been in its phase.
+pub data Toss { flight: Flight, phase: Phase = :flying, seconds: F64 = 0.0 }
+
+fn Toss.next_phase(self) -> Phase {
+  match @phase {
+    :flying => if @flight.throw.passage() == :through { :flashing } else { :finished }
+    :flashing => :falling
+    :falling => :cutting
+    :cutting => :laying
+    :laying | :finished => :finished
+  }
+}
+
+fn Toss.phase_seconds(self) -> F64 {
+  throw = @flight.throw
+  match @phase {
+    :flying if throw.passage() == :through => throw.seconds_to_beam() * slow_motion
+    :flying => throw.seconds_to_land() * slow_motion + 0.4
+    :flashing => 0.55
+    :falling => 0.45
+    :cutting => 1.4
+    :laying => 0.6
+    :finished => F64.infinity()
+  }
+}
+
+// How much of its phase has gone by, from 0 to 1.
+pub fn Toss.progress(self) -> F64 { @seconds / @phase_seconds() }
+
+// How long the object has been in the air. Time stands still for the flash.
+pub fn Toss.flight_seconds(self) -> F64 {
+  match @phase {
+    :flying => @seconds / slow_motion
+    :flashing => @flight.throw.seconds_to_beam()
+    :falling => {
+      at_beam = @flight.throw.seconds_to_beam()
+      at_beam + (@flight.throw.seconds_to_land() - at_beam) * @progress()
+    }
+    else => @flight.throw.seconds_to_land()
+  }
+}
+
+pub type Sitting {
+  pub readonly target: Frozen<Target>,
+  pub readonly toss: Toss? = none,
+  pub readonly throw_count: Int = 0,
+  // The number of the throw that set off each flash, counting from 1.
+  pub readonly flashes: List<Int> = [],
+  // The cutout from each of those flashes, once it has been laid over the target.
+  pub readonly cutouts: List<Cutout> = [],
+}
+  // Every flash belongs to a throw, and no throw has two.
+  claim every number in @flashes { 1 <= number <= @throw_count }
+  claim every later in 0..@flashes.size {
+    every earlier in 0..later { @flashes[earlier] < @flashes[later] }
+  }
+  // Each flash gives exactly one cutout, though the latest may still be on its way.
+  claim @flashes.size == @cutouts.size + if is_cutout_due(@toss) { 1 } else { 0 }
+  claim @throw_count >= 0
+  claim if @toss is some(toss) and toss.phase == :flying {
+    @throw_count >= 1 and not @flashes.has(@throw_count)
+  }
+  claim if @toss is some(toss) and is_cutout_due(@toss) { toss.flight.throw.passage() == :through }
+
+fn is_cutout_due(toss: Toss?) -> Bool {
+  toss is some(latest) and latest.phase != :flying and latest.phase != :finished
+}
+
+pub fn Sitting.new(take target: Target) -> Sitting { Sitting { target: Frozen.of(target) } }
+
+pub fn Sitting.phase(self) -> Phase { @toss?.phase else :finished }
+
+// A throw is refused until the one before it has finished.
+pub fn Sitting.launch(edit self, throw: Throw) -> Bool {
+  claim result == (old @phase() == :finished)
+  claim if result {
+    @throw_count == old @throw_count + 1 and @phase() == :flying and @toss?.flight.throw == throw
+  } else {
+    identical(self, old self)
+  }
+
+  claim @flashes == old @flashes and identical(@cutouts, old @cutouts)
+
+  if @phase() != :finished { return false }
+  @toss = Toss { flight: Flight(@target.object.body(), throw) }
+  @throw_count += 1
+  true
+}
+
+// Lets time pass. Even a long gap ends only one phase, so a slow screen can't miss the flash.
+pub fn Sitting.advance(edit self, seconds: F64) {
+  var is_phase_over = false
+  if edit @toss is some(toss) {
+    toss.seconds += seconds
+    is_phase_over = toss.seconds >= toss.phase_seconds()
+  }
+
+  if is_phase_over { @end_phase() }
+}
+
+// Skips to the result of the throw that's under way, if there is one.
+pub fn Sitting.finish(edit self) {
+  claim @phase() == :finished and @throw_count == old @throw_count
+
+  while @phase() != :finished { @end_phase() }
+}
+
+fn Sitting.end_phase(edit self) {
+  claim @throw_count == old @throw_count
+
+  // The cutout that's kept is the one from the throw that was made, and earlier ones don't change.
+  claim if old @toss is some(toss) and toss.phase == :laying {
+    @target.cutout(toss.flight.throw) is some(made) and identical(@cutouts, old @cutouts + [made])
+  } else {
+    identical(@cutouts, old @cutouts)
+  }
+
+  toss = @toss else return
+  next = toss.next_phase()
+  if next == :flashing { @flashes.push(@throw_count) }
+  if toss.phase == :laying {
+    @cutouts.push(@target.cutout(toss.flight.throw) else panic("it crossed the beam"))
+  }
+
+  @toss = Toss { flight: toss.flight, phase: next }
+}

@@ -1,0 +1,50 @@
+fn new_sitting() -> Sitting {
+  Sitting(Target.record(:teapot, Throw { spin: 45 }) else panic("it crosses the beam"))
+}
+
+fn phases_seen(edit sitting: Sitting, frame_seconds: F64) -> List<Phase> {
+  var seen: List<Phase> = [sitting.phase()]
+  while sitting.phase() != :finished {
+    sitting.advance(frame_seconds)
+    if seen.last() != sitting.phase() { seen.push(sitting.phase()) }
+  }
+
+  seen
+}
+
+test "a throw has one flash and one cutout, at any frame rate" {
+  var sitting = new_sitting()
+  expect sitting.launch(Throw { spin: 45 })
+  seen = phases_seen(edit sitting, each(0.004, 0.017, 0.3, 1000.0))
+  expect seen == [:flying, :flashing, :falling, :cutting, :laying, :finished]
+  sitting.advance(1000)
+  sitting.finish()
+  expect sitting.flashes == [1]
+  expect sitting.cutouts.map(cutout => cutout.score) == [100]
+}
+
+test "a throw that misses the beam has neither" {
+  var sitting = new_sitting()
+  expect sitting.launch(each(Throw { height: 260 }, Throw { reach: 240 }))
+  expect phases_seen(edit sitting, 0.017) == [:flying, :finished]
+  expect sitting.flashes.is_empty() and sitting.cutouts.is_empty()
+}
+
+test "the flash holds the object exactly in the beam, however late the frame was" {
+  var sitting = new_sitting()
+  expect sitting.launch(Throw {})
+  sitting.advance(7)
+  sitting.advance(0.2)
+  toss = sitting.toss else panic("it was thrown")
+  expect toss.phase == :flashing and toss.flight_seconds() == Throw {}.seconds_to_beam()
+}
+
+test "a second throw is refused until the first is over, and skipping loses nothing" {
+  var sitting = new_sitting()
+  expect sitting.launch(Throw { spin: 45 })
+  for _ in 0..each(0..5) { sitting.advance(9) }
+  expect not sitting.launch(Throw {})
+  sitting.finish()
+  expect sitting.flashes == [1] and sitting.cutouts.map(cutout => cutout.score) == [100]
+  expect sitting.launch(Throw {})
+}
