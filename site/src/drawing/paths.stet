@@ -7,6 +7,8 @@ pub fn pixels(at: Point) -> Point { xy(at.x, -at.y) * pixels_per_meter }
 
 pub fn pair(at: Point) -> Text { "{at.x.round_to(1)} {at.y.round_to(1)}" }
 
+pub fn translation(to: Point) -> Text { "translate({pair(pixels(to))})" }
+
 pub fn line(points: [Point]) -> Text { "M" + points.map(at => pair(pixels(at))).join("L") }
 
 pub fn lines(all: [List<Point>]) -> Text { all.map(points => line(points)).join("") }

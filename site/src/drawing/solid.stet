@@ -1,5 +1,6 @@
-import ../rules/geometry { Pose }
+import ../rules/geometry { Pose, Rotation, xyz }
 import ../rules/parts { Material }
+import ../rules/shadows { magnification }
 import ./models { Model }
 import ./paths
 
@@ -29,4 +30,9 @@ pub view Solid(model: Model, pose: Pose) {
       />
     }
   </g>
+}
+
+// An object at its own size, in its own place in the room.
+pub view LifeSize(model: Model, pose: Pose) {
+  <g transform="scale({1.0 / magnification})"><Solid model={model} pose={pose}/></g>
 }

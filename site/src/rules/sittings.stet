@@ -1,5 +1,6 @@
 // A sitting is all the throws that are made at one target. Each goes through its phases just once.
 import ./flights { Flight }
+import ./geometry { Pose }
 import ./targets { Cutout, Target }
 import ./throws { Throw }
 
@@ -38,7 +39,7 @@ fn Toss.phase_seconds(self) -> F64 {
 pub fn Toss.progress(self) -> F64 { @seconds / @phase_seconds() }
 
 // How long the object has been in the air. Time stands still for the flash.
-pub fn Toss.flight_seconds(self) -> F64 {
+fn Toss.flight_seconds(self) -> F64 {
   match @phase {
     :flying => @seconds / slow_motion
     :flashing => @flight.throw.seconds_to_beam()
@@ -49,6 +50,8 @@ pub fn Toss.flight_seconds(self) -> F64 {
     else => @flight.throw.seconds_to_land()
   }
 }
+
+pub fn Toss.pose(self) -> Pose { @flight.pose(@flight_seconds()) }
 
 pub type Sitting {
   pub readonly target: Frozen<Target>,

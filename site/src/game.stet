@@ -1,0 +1,29 @@
+// The state of play, and the only ways to change it.
+import ./drawing/models { Model }
+import ./rules/commissions { book }
+import ./rules/sittings { Sitting }
+import ./rules/throws { Throw }
+
+// A hidden tab gets no frames, so a throw picks up where it left off.
+const longest_frame_ms = 100.0
+
+pub var commission = book[0]
+pub var sitting = Sitting(@commission.target())
+pub var aim = Throw {}
+
+pub live model = Model(@commission.object.body())
+pub live phase = @sitting.phase()
+pub live is_throwing = @phase != :finished
+
+pub fn launch() { _ = @sitting.launch(@aim) }
+
+task play_out {
+  run while @is_throwing
+
+  var last_frame = await Window.next_frame()
+  loop {
+    now = await Window.next_frame()
+    @sitting.advance(min(now - last_frame, longest_frame_ms) / 1000.0)
+    last_frame = now
+  }
+}

@@ -1,0 +1,4 @@
+.glare { fill: #fffdf6; opacity: 0; transition: opacity 0.6s }
+.glare.flashing { opacity: 1; transition: none }
+.shadow { fill: var(--ink); opacity: 0.3 }
+.shadow.frozen { opacity: 1 }

@@ -1,0 +1,34 @@
+// The paper screen, with the light and the shadow that fall on it.
+import ../drawing/paths { pixels_per_meter }
+import ../game
+import ../rules/shadows { light_radius }
+import ../rules/sittings { Toss }
+import ./scenery { PaperScreen }
+
+const radius = light_radius * pixels_per_meter
+
+pub view Screen() {
+  <g>
+    <defs>
+      <radialGradient id="lamplight">
+        <stop offset="0" stop-color="#fbeec6"/>
+        <stop offset="0.75" stop-color="#ecd191"/>
+        <stop offset="1" stop-color="#cfa862"/>
+      </radialGradient>
+      <clipPath id="lit"><circle r={radius}/></clipPath>
+    </defs>
+    <PaperScreen/>
+    <circle r={radius} fill="url(#lamplight)"/>
+    <circle class="glare" class.flashing={game.phase == :flashing} r={radius}/>
+    if game.sitting.toss is some(toss) and toss.phase != :finished { <CastShadow toss={toss}/> }
+  </g>
+}
+
+// The shadow follows the object until the flash, which fixes it to the paper.
+view CastShadow(toss: Toss) {
+  live is_frozen = toss.phase != :flying
+  live pose = if @is_frozen { toss.flight.pose_at_beam() } else { toss.pose() }
+  live path = paths.polygons(shadows.cast(game.model.body, @pose).patches)
+
+  <path class="shadow" class.frozen={@is_frozen} clip-path="url(#lit)" d={@path}/>
+}

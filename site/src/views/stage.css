@@ -1,0 +1,11 @@
+.stage { display: block; width: 100%; overflow: visible; user-select: none }
+.rays { fill: #ffe9b0; opacity: 0.16 }
+.flash { opacity: 0; pointer-events: none }
+
+@media (prefers-reduced-motion: no-preference) {
+  .flash { animation: flash 0.55s ease-out }
+  .object.held { animation: fetched 0.4s }
+}
+
+@keyframes flash { from { opacity: 0.85 } }
+@keyframes fetched { from { opacity: 0 } }

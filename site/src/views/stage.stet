@@ -1,0 +1,39 @@
+// The room where things are thrown. Its origin is the middle of the beam.
+import ../drawing/paths
+import ../drawing/solid { LifeSize }
+import ../game
+import ../rules/geometry { Pose, Rotation, xyz }
+import ../rules/throws { hand }
+import ./scenery { Cushions, Hand, Lantern }
+import ./screen { Screen }
+
+const held: Pose = Pose { turn: Rotation.identity(), at: xyz(hand.x, hand.y, 0) }
+
+pub view Stage() {
+  live pose = if game.is_throwing and game.sitting.toss is some(toss) { toss.pose() } else { held }
+  live is_flashing = game.phase == :flashing
+
+  <svg
+    class="stage"
+    viewBox="-450 -250 900 500"
+    role="img"
+    aria-label="The {game.commission.object.noun}, the lamp and the paper screen"
+  >
+    <defs>
+      <radialGradient id="halo">
+        <stop offset="0.2" stop-color="#ffe9b0" stop-opacity="0.9"/>
+        <stop offset="1" stop-color="#ffe9b0" stop-opacity="0"/>
+      </radialGradient>
+    </defs>
+    if @is_flashing { <circle class="flash" cy="-20" r="620" fill="url(#halo)"/> }
+    // The screen is farther away than the throw, so it appears a little higher.
+    <g transform="translate(0 -20)"><Screen/></g>
+    <path class="rays" d="M0 212L-115 85A156 156 0 0 0 115 85z"/>
+    <g transform={paths.translation(hand)}><Hand has_let_go={game.is_throwing}/></g>
+    <g class="object" class.held={not game.is_throwing}>
+      <LifeSize model={game.model} pose={@pose}/>
+    </g>
+    <Cushions/>
+    <Lantern is_flashing={@is_flashing}/>
+  </svg>
+}
