@@ -3,7 +3,7 @@ import ./geometry { Point, xy }
 import ./shadows { cell_meters }
 import ./silhouettes { Silhouette, side }
 
-// A cut may stray this far from the cells' edges, which turns their stairs into straight snips.
+// A snip stays straight for as long as it's this close to the edge.
 const tolerance = 0.7 * cell_meters
 
 // A closed loop for each edge of the paper, holes included, in meters from its balance point.
@@ -15,7 +15,8 @@ pub fn Outline.around(silhouette: Silhouette) -> Outline {
     for column in 0..side {
       is_top_edge = silhouette.covers(column, row) and not silhouette.covers(column, row - 1)
       if is_top_edge and not passed.has((column, row)) {
-        loops.push(straightened(walk_round(silhouette, Ant { column, row }, edit passed)))
+        stairs = walk_round(silhouette, Ant { column, row }, edit passed)
+        loops.push(straightened(smoothed(stairs)))
       }
     }
   }
@@ -52,6 +53,15 @@ fn walk_round(silhouette: Silhouette, start: Ant, edit passed: Set<(Int, Int)>) 
     points.push(ant.edge_point())
     if ant == start { return points }
   }
+}
+
+// Averages each point of a closed loop with its neighbors, to wear down the cells' stairs.
+fn smoothed(points: [Point]) -> List<Point> {
+  List.filled_by(points.size, i => {
+    var total = xy(0, 0)
+    for near in i - 2..=i + 2 { total += points[near.floor_mod(points.size - 1)] }
+    total / 5.0
+  })
 }
 
 // This is the method of Douglas and Peucker.
