@@ -22,3 +22,11 @@ body {
   background: var(--night);
   color: var(--paper);
 }
+
+h2 {
+  margin: 0;
+  color: var(--brass);
+  font-size: 0.85rem;
+  letter-spacing: 0.14em;
+  text-transform: uppercase;
+}

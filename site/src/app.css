@@ -21,11 +21,21 @@ h1 { margin: 0; color: var(--brass); font-size: 1.5rem; font-style: italic; font
 }
 
 /* The columns are as wide as the two drawings, so that both are drawn at one scale. The room
-   shrinks in a low window, to keep the controls in sight. */
+   shrinks in a low window, to keep the controls in sight. The variables say where the screen's
+   center is from the frame's, in the drawings' units. */
 .room {
+  --screen-x: -640px;
+  --screen-y: 20px;
   display: grid;
   grid-template-columns: 900fr 380fr;
   align-items: start;
   max-width: clamp(50rem, (100dvh - 18.5rem) * 2.56, 100rem);
+  margin-inline: auto;
+}
+
+.bench {
+  display: grid;
+  grid-template-columns: 900fr 380fr;
+  max-width: 82rem;
   margin-inline: auto;
 }

@@ -1,4 +1,5 @@
 import ./game
+import ./views/cutter { Cutter }
 import ./views/portrait { Portrait }
 import ./views/stage { Stage }
 
@@ -7,7 +8,10 @@ view Page() {
     <header><h1>"The Tumbling Silhouette"</h1></header>
     <main>
       <div class="wall"><div class="room"><Stage/><Portrait/></div></div>
-      <button class="primary" on.click={game.launch()}>"Throw"</button>
+      <div class="bench">
+        <button class="primary" on.click={game.launch()}>"Throw"</button>
+        <Cutter/>
+      </div>
     </main>
   </div>
 }

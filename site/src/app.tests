@@ -15,3 +15,18 @@ test "a throw sets off a flash, which freezes the shadow" {
   expect tab.count(css(".flash")) == 0
   expect tab.attribute(css(".shadow.frozen"), "d") == frozen
 }
+
+test "scissors cut the shadow out, and it's scored once it lies on the profile" {
+  tab = open_tab("/")
+  tab.click("Throw")
+  wait(3s)
+  expect tab.count(css(".scissors")) == 1 and tab.count(css(".cutout")) == 0
+  wait(900ms)
+  expect tab.count(css(".scissors")) == 0 and tab.count(css(".score")) == 0
+  hole = tab.attribute(css(".hole"), "d")
+  wait(1s)
+  expect tab.attribute(css(".cutout"), "d") == hole
+  expect tab.texts(css(".verdict p"))
+    == ["34% overlap", "Somebody else entirely. Next star at 75%."]
+  expect tab.texts(css(".seal text")) == ["34%"]
+}

@@ -14,8 +14,19 @@ pub var aim = Throw {}
 pub live model = Model(@commission.object.body())
 pub live phase = @sitting.phase()
 pub live is_throwing = @phase != :finished
+pub live progress = @sitting.toss?.progress() else 0.0
+pub live last_passage = @sitting.toss?.flight.throw.passage()
+
+// The cutout that's lying on the profile.
+pub live laid = if not @is_throwing and @last_passage == :through {
+  @sitting.cutouts.last()
+} else {
+  none
+}
 
 pub fn launch() { _ = @sitting.launch(@aim) }
+
+pub fn skip() { @sitting.finish() }
 
 task play_out {
   run while @is_throwing

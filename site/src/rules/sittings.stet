@@ -61,6 +61,8 @@ pub type Sitting {
   pub readonly flashes: List<Int> = [],
   // The cutout from each of those flashes, once it has been laid over the target.
   pub readonly cutouts: List<Cutout> = [],
+  // The latest flash's cutout, until then.
+  pub readonly pending: Cutout? = none,
 }
   // Every flash belongs to a throw, and no throw has two.
   claim every number in @flashes { 1 <= number <= @throw_count }
@@ -68,16 +70,16 @@ pub type Sitting {
     every earlier in 0..later { @flashes[earlier] < @flashes[later] }
   }
   // Each flash gives exactly one cutout, though the latest may still be on its way.
-  claim @flashes.size == @cutouts.size + if is_cutout_due(@toss) { 1 } else { 0 }
-  claim @throw_count >= 0
-  claim if @toss is some(toss) and toss.phase == :flying {
-    @throw_count >= 1 and not @flashes.has(@throw_count)
+  claim @flashes.size == @cutouts.size + if @pending is none { 0 } else { 1 }
+  claim (@pending is none) == ((@toss?.phase else :finished) is :flying | :finished)
+  // Every cutout is the one that its throw gives, with the score that goes with it.
+  claim every cutout in @cutouts { identical(@target.cutout(cutout.throw), some(cutout)) }
+  claim if @pending is some(cutout) {
+    @toss?.flight.throw == cutout.throw and identical(@target.cutout(cutout.throw), @pending)
   }
-  claim if @toss is some(toss) and is_cutout_due(@toss) { toss.flight.throw.passage() == :through }
-
-fn is_cutout_due(toss: Toss?) -> Bool {
-  toss is some(latest) and latest.phase != :flying and latest.phase != :finished
-}
+  // A throw that's still flying hasn't had its flash.
+  claim @throw_count >= 0
+  claim if @toss?.phase == :flying { @throw_count >= 1 and not @flashes.has(@throw_count) }
 
 pub fn Sitting.new(take target: Target) -> Sitting { Sitting { target: Frozen.of(target) } }
 
@@ -121,19 +123,13 @@ pub fn Sitting.finish(edit self) {
 fn Sitting.end_phase(edit self) {
   claim @throw_count == old @throw_count
 
-  // The cutout that's kept is the one from the throw that was made, and earlier ones don't change.
-  claim if old @toss is some(toss) and toss.phase == :laying {
-    @target.cutout(toss.flight.throw) is some(made) and identical(@cutouts, old @cutouts + [made])
-  } else {
-    identical(@cutouts, old @cutouts)
-  }
-
   toss = @toss else return
   next = toss.next_phase()
-  if next == :flashing { @flashes.push(@throw_count) }
-  if toss.phase == :laying {
-    @cutouts.push(@target.cutout(toss.flight.throw) else panic("it crossed the beam"))
+  if next == :flashing {
+    @flashes.push(@throw_count)
+    @pending = @target.cutout(toss.flight.throw)
   }
 
+  if next == :finished and @pending.take() is some(cutout) { @cutouts.push(cutout) }
   @toss = Toss { flight: toss.flight, phase: next }
 }

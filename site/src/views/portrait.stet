@@ -1,7 +1,11 @@
 // The cutter's profile, in its frame.
+import math { pi }
 import ../drawing/paths
 import ../game
+import ../rules/grades { stars }
 import ../rules/parts { circle }
+import ../rules/silhouettes { Percent }
+import ../rules/targets { Cutout }
 
 const enlargement = 1.4
 
@@ -17,7 +21,41 @@ pub view Portrait() {
   >
     <Frame/>
     <g transform="scale({enlargement})"><path class="profile" d={@profile}/></g>
+    <rect class="plaque" x="-105" y="163" width="210" height="32" rx="4"/>
+    <text class="caption" y="185">{game.commission.title}</text>
+    if game.laid is some(cutout) {
+      <Overlay cutout={cutout} progress={1.0}/>
+      <Seal score={cutout.score}/>
+    } else if game.phase == :laying and game.sitting.pending is some(cutout) {
+      <Overlay cutout={cutout} progress={game.progress}/>
+    }
   </svg>
+}
+
+// The cutout on its way from the screen to the frame. Where the screen is depends on the layout,
+// so the style sheet covers that part of the journey.
+view Overlay(cutout: Cutout, progress: F64) {
+  live away = (1.0 + (progress * pi).cos()) / 2.0
+  live size = enlargement + (1.0 - enlargement) * @away
+
+  <g class="carried" style.--away={@away}>
+    <path
+      class="cutout"
+      transform="{paths.translation(cutout.place * @away)} scale({@size})"
+      fill-opacity={0.62 + 0.38 * @away}
+      d={paths.polygons(cutout.outline.loops)}
+    />
+  </g>
+}
+
+view Seal(score: Percent) {
+  <g transform="translate(-128 128) rotate(-10)">
+    <g class="seal" class.earned={stars(score) > 0}>
+      for i, scallop in circle(16, 33) key i { <circle cx={scallop.x} cy={scallop.y} r="8"/> }
+      <circle class="face" r="32"/>
+      <text y="8">"{score}%"</text>
+    </g>
+  </g>
 }
 
 view Frame() {

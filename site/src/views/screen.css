@@ -2,3 +2,4 @@
 .glare.flashing { opacity: 1; transition: none }
 .shadow { fill: var(--ink); opacity: 0.3 }
 .shadow.frozen { opacity: 1 }
+.hole { fill: #1a322e }

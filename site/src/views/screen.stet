@@ -4,6 +4,7 @@ import ../game
 import ../rules/shadows { light_radius }
 import ../rules/sittings { Toss }
 import ./scenery { PaperScreen }
+import ./scissors { Scissors }
 
 const radius = light_radius * pixels_per_meter
 
@@ -20,7 +21,19 @@ pub view Screen() {
     <PaperScreen/>
     <circle r={radius} fill="url(#lamplight)"/>
     <circle class="glare" class.flashing={game.phase == :flashing} r={radius}/>
-    if game.sitting.toss is some(toss) and toss.phase != :finished { <CastShadow toss={toss}/> }
+    if game.sitting.toss is some(toss) and toss.phase is not :laying | :finished {
+      <CastShadow toss={toss}/>
+    }
+    if game.sitting.pending is some(cutout) {
+      <g transform={paths.translation(cutout.place)}>
+        if game.phase == :cutting {
+          <Scissors outline={cutout.outline} progress={game.progress}/>
+        }
+        if game.phase == :laying {
+          <path class="hole" d={paths.polygons(cutout.outline.loops)}/>
+        }
+      </g>
+    }
   </g>
 }
 
