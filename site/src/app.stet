@@ -1,4 +1,5 @@
 import ./game
+import ./views/controls { Controls }
 import ./views/cutter { Cutter }
 import ./views/portrait { Portrait }
 import ./views/stage { Stage }
@@ -9,7 +10,7 @@ view Page() {
     <main>
       <div class="wall"><div class="room"><Stage/><Portrait/></div></div>
       <div class="bench">
-        <button class="primary" on.click={game.launch()}>"Throw"</button>
+        <Controls/>
         <Cutter/>
       </div>
     </main>

@@ -1,6 +1,9 @@
 // The state of play, and the only ways to change it.
 import ./drawing/models { Model }
 import ./rules/commissions { book }
+import ./rules/dials { Dial }
+import ./rules/flights { Flight }
+import ./rules/geometry { Point }
 import ./rules/sittings { Sitting }
 import ./rules/throws { Throw }
 
@@ -12,6 +15,7 @@ pub var sitting = Sitting(@commission.target())
 pub var aim = Throw {}
 
 pub live model = Model(@commission.object.body())
+pub live plan = Flight(@model.body, @aim)
 pub live phase = @sitting.phase()
 pub live is_throwing = @phase != :finished
 pub live progress = @sitting.toss?.progress() else 0.0
@@ -24,9 +28,15 @@ pub live laid = if not @is_throwing and @last_passage == :through {
   none
 }
 
-pub fn launch() { _ = @sitting.launch(@aim) }
+pub fn set_dial(dial: Dial, value: Int) { dial.set(edit @aim, value) }
 
-pub fn skip() { @sitting.finish() }
+pub fn nudge(dial: Dial, step: Int) { set_dial(dial, dial.reading(@aim) + step) }
+
+pub fn move_peak(to: Point) { dials.move_peak(edit @aim, to) }
+
+pub fn throw_or_skip() {
+  if not @sitting.launch(@aim) { @sitting.finish() }
+}
 
 task play_out {
   run while @is_throwing

@@ -1,4 +1,5 @@
-.stage { display: block; width: 100%; overflow: visible; user-select: none }
+.stage { display: block; width: 100%; overflow: visible; user-select: none; touch-action: none }
+.object { pointer-events: none }
 .rays { fill: #ffe9b0; opacity: 0.16 }
 .flash { opacity: 0; pointer-events: none }
 

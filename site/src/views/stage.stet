@@ -2,22 +2,35 @@
 import ../drawing/paths
 import ../drawing/solid { LifeSize }
 import ../game
-import ../rules/geometry { Pose, Rotation, xyz }
+import ../rules/geometry { Point, Pose, Rotation, xy, xyz }
 import ../rules/throws { hand }
+import ./arc { Arc }
 import ./scenery { Cushions, Hand, Lantern }
 import ./screen { Screen }
 
+const width = 900.0
+const height = 500.0
 const held: Pose = Pose { turn: Rotation.identity(), at: xyz(hand.x, hand.y, 0) }
 
+fn place_of(event: PointerEvent) -> Point {
+  from_center = xy(event.x - event.width / 2.0, event.height / 2.0 - event.y)
+  from_center * (width / event.width / paths.pixels_per_meter)
+}
+
 pub view Stage() {
+  var is_dragging = false
   live pose = if game.is_throwing and game.sitting.toss is some(toss) { toss.pose() } else { held }
   live is_flashing = game.phase == :flashing
 
   <svg
     class="stage"
-    viewBox="-450 -250 900 500"
+    viewBox="{-width / 2.0} {-height / 2.0} {width} {height}"
     role="img"
     aria-label="The {game.commission.object.noun}, the lamp and the paper screen"
+    on.pointermove={if @is_dragging { game.move_peak(place_of(event)) }}
+    on.pointerup={@is_dragging = false}
+    on.pointercancel={@is_dragging = false}
+    on.pointerleave={@is_dragging = false}
   >
     <defs>
       <radialGradient id="halo">
@@ -30,6 +43,7 @@ pub view Stage() {
     <g transform="translate(0 -20)"><Screen/></g>
     <path class="rays" d="M0 212L-115 85A156 156 0 0 0 115 85z"/>
     <g transform={paths.translation(hand)}><Hand has_let_go={game.is_throwing}/></g>
+    if not game.is_throwing { <Arc on.grab={@is_dragging = true}/> }
     <g class="object" class.held={not game.is_throwing}>
       <LifeSize model={game.model} pose={@pose}/>
     </g>

@@ -1,0 +1,69 @@
+// The five settings that make up a throw.
+import ./geometry { Point }
+import ./throws { Throw, hand }
+
+pub table Dial | label: Str | low: Int | high: Int {
+  height       | "Height"   | 60       | 260
+  reach        | "Reach"    | 240      | 600
+  swing        | "Swing"    | -90      | 90
+  tilt         | "Tilt"     | -90      | 90
+  spin         | "Spin"     | -120     | 120
+}
+
+pub fn Dial.reading(self, throw: Throw) -> Int {
+  // A dial's range takes in every legal throw, so the player can repeat any of the cutter's.
+  claim @low <= result <= @high
+
+  match self {
+    :height => throw.height
+    :reach => throw.reach
+    :swing => throw.swing
+    :tilt => throw.tilt
+    :spin => throw.spin
+  }
+}
+
+// A dial stops at its ends, and leaves the others alone.
+pub fn Dial.set(self, edit throw: Throw, wanted: Int) {
+  claim @reading(throw) == min(max(wanted, @low), @high)
+  claim every other: Dial {
+    other == self or other.reading(throw) == other.reading(old throw)
+  }
+
+  value = wanted.clamp(@low, @high)
+  match self {
+    :height => throw.height = value
+    :reach => throw.reach = value
+    :swing => throw.swing = value
+    :tilt => throw.tilt = value
+    :spin => throw.spin = value
+  }
+}
+
+pub fn Dial.describe(self, value: Int) -> Text {
+  match self {
+    :height | :reach => "{value} cm"
+    :swing => either_way(value, "°", "left", "right")
+    :tilt => either_way(value, "°", "down", "up")
+    :spin => either_way(value, " rpm", "backspin", "forward")
+  }
+}
+
+fn either_way(value: Int, unit: Str, negative: Str, positive: Str) -> Text {
+  if value == 0 { return "0{unit}" }
+  "{value.abs()}{unit} {if value < 0 { negative } else { positive }}"
+}
+
+fn nearest(value: F64) -> Int { value.round().to_int_clamped() }
+
+// Brings the top of the arc as near to a point as it can legally go.
+pub fn move_peak(edit throw: Throw, to: Point) {
+  Dial.height.set(edit throw, nearest((to.y - hand.y) * 100.0))
+  Dial.reach.set(edit throw, nearest((to.x - hand.x) * 200.0))
+}
+
+test "the peak goes where it's put" (wanted: Throw) {
+  var throw = Throw { ..wanted, height: 60, reach: 240 }
+  move_peak(edit throw, wanted.peak())
+  expect throw == wanted
+}

@@ -1,0 +1,9 @@
+.gate { fill: none; stroke: #7a5620; stroke-width: 1.5; opacity: 0.45 }
+.ghost { opacity: 0.4 }
+.dot { fill: var(--paper); stroke: #5c4318 }
+.miss .dot { fill: #ff7a5c }
+.crossing { fill: #7a5620 }
+.handle { cursor: move }
+.knob { fill: var(--brass); stroke: #5c4318; stroke-width: 2; transition: scale 0.15s }
+.handle:hover .knob { scale: 1.2 }
+.arrows { fill: #3d2a0c }

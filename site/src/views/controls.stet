@@ -1,0 +1,36 @@
+// The bench where a throw is set up.
+import ../game
+import ./slider { Slider }
+
+pub view Controls() {
+  <div class="controls">
+    <section class="arc">
+      <h2>"The arc"</h2>
+      <Slider dial={:height}/>
+      <Slider dial={:reach}/>
+      if game.aim.passage() == :through {
+        <p class="note">"It meets the beam after {game.aim.seconds_to_beam().to_fixed(2)} s."</p>
+      } else {
+        <p class="note miss">"This arc goes {game.aim.passage().name} the beam."</p>
+      }
+    </section>
+    <section class="axis">
+      <h2>"The axis"</h2>
+      <Slider dial={:swing}/>
+      <Slider dial={:tilt}/>
+    </section>
+    <section class="spin">
+      <h2>"The spin"</h2>
+      <Slider dial={:spin}/>
+      <p class="note">"About {game.aim.turns_to_beam().abs().to_fixed(2)} turns by the lamp."</p>
+      <ThrowButton/>
+    </section>
+  </div>
+}
+
+view ThrowButton() {
+  // The second half of a double click would skip the throw that the first half began.
+  <button class="primary throw" on.click={if event.click_count != 2 { game.throw_or_skip() }}>
+    if game.is_throwing { "Skip ahead" } else { "Throw" }
+  </button>
+}

@@ -1,0 +1,76 @@
+import test_tabs { css, open_tab, wait }
+
+with test_tabs
+
+test "the dials say what they're set to, and what will come of it" {
+  tab = open_tab("/")
+  expect tab.texts(css(".reading")) == ["110 cm", "560 cm", "0°", "0°", "20 rpm forward"]
+  for (dial, value) in [
+    ("Height", "200"), ("Reach", "400"), ("Swing", "-30"), ("Tilt", "45"), ("Spin", "-90"),
+  ] {
+    tab.type(dial, value)
+  }
+
+  expect tab.texts(css(".reading")) == ["200 cm", "400 cm", "30° left", "45° up", "90 rpm backspin"]
+
+  // It peaks after 0.639 s and 2 m, and the beam is 2.8 m away. By then it has dropped 32 cm.
+  expect tab.texts(css(".arc .note")) == ["It meets the beam after 0.89 s."]
+  expect tab.texts(css(".spin .note")) == ["About 1.34 turns by the lamp."]
+  expect tab.attribute(css(".handle"), "transform") == "translate(-96 -108)"
+  expect tab.attribute(css(".crossing"), "cy") == "-70"
+}
+
+test "a nudge moves a dial by one, and stops at its end" {
+  tab = open_tab("/")
+  tab.type("Spin", "119")
+  for _ in 0..3 { tab.click("Increase spin") }
+  expect tab.value("Spin") == "120"
+  tab.click("Decrease spin")
+  expect tab.value("Spin") == "119"
+}
+
+test "an arc that misses the beam is warned of, and gives no flash and no cutout" {
+  (dial, value, way) = each(("Height", "260", "over"), ("Reach", "240", "under"))
+  tab = open_tab("/")
+  tab.type(dial, value)
+  expect tab.is_visible("This arc goes {way} the beam.")
+  tab.click("Throw")
+  always(() => tab.count(css(".flash, .scissors, .cutout")) == 0, () => wait(5s))
+  expect tab.texts(css(".verdict p"))
+    == ["No flash", "It went {way} the beam, so there’s nothing to cut."]
+}
+
+test "moving a dial can't steer a throw that's in the air" {
+  tab = open_tab("/")
+  tab.type("Spin", "-36")
+  tab.click("Throw")
+  wait(300ms)
+  tab.type("Spin", "80")
+  tab.click("Skip ahead")
+  expect tab.texts(css(".score")) == ["100% overlap"]
+  expect tab.attribute(css(".cutout"), "d") == tab.attribute(css(".profile"), "d")
+}
+
+test "a double click throws once, and doesn't skip" {
+  tab = open_tab("/")
+  tab.double_click("Throw")
+  expect tab.is_visible("Up it goes…")
+}
+
+test "the top of the arc follows a drag, until it's let go" {
+  tab = open_tab("/")
+  tab.point_at(css(".stage"), 0, 0)
+  tab.pointer_down()
+  tab.point_at(css(".stage"), -60, -120)
+  tab.pointer_up()
+  tab.point_at(css(".stage"), -200, 50)
+  expect tab.value("Height") == "210" and tab.value("Reach") == "460"
+}
+
+test "a drag past the legal limits stops at them" {
+  tab = open_tab("/")
+  tab.finger_down(css(".stage"), 0, 0)
+  tab.finger_move(css(".stage"), 400, -245)
+  tab.finger_up()
+  expect tab.value("Height") == "260" and tab.value("Reach") == "600"
+}
