@@ -34,6 +34,8 @@ pub fn nudge(dial: Dial, step: Int) { set_dial(dial, dial.reading(@aim) + step) 
 
 pub fn move_peak(to: Point) { dials.move_peak(edit @aim, to) }
 
+pub fn point_axis(at: Point) { dials.point_axis(edit @aim, at) }
+
 pub fn throw_or_skip() {
   if not @sitting.launch(@aim) { @sitting.finish() }
 }

@@ -62,6 +62,20 @@ pub fn move_peak(edit throw: Throw, to: Point) {
   Dial.reach.set(edit throw, nearest((to.x - hand.x) * 200.0))
 }
 
+// Points the axis at a spot on the near half of a globe of radius 1, or else at the nearest edge.
+pub fn point_axis(edit throw: Throw, at: Point) {
+  spot = at / max(at.length(), 1.0)
+  depth = max(1.0 - spot.length_squared(), 0.0).sqrt()
+  Dial.swing.set(edit throw, nearest(spot.x.atan2(depth).to_degrees()))
+  Dial.tilt.set(edit throw, nearest(spot.y.atan2(spot.x.hypot(depth)).to_degrees()))
+}
+
+test "the axis goes where it's pointed" (wanted: Throw) {
+  var throw = Throw {}
+  point_axis(edit throw, wanted.axis().xy())
+  expect (throw.axis() - wanted.axis()).length() < 1e-9
+}
+
 test "the peak goes where it's put" (wanted: Throw) {
   var throw = Throw { ..wanted, height: 60, reach: 240 }
   move_peak(edit throw, wanted.peak())

@@ -1,4 +1,5 @@
-.controls { display: grid; grid-template-columns: 1fr 1.65fr 1fr }
+.controls { display: grid; grid-template-columns: 1fr 0.85fr 1.2fr 1fr }
+.stand { align-self: center; margin-inline: 0.5rem -0.6rem }
 
 section {
   display: flex;
@@ -9,6 +10,10 @@ section {
   padding-inline: 1.1rem;
   border-right: 1px solid var(--seam);
 }
+
+.tricks { display: flex; flex-wrap: wrap; gap: 0.25rem; margin-top: auto }
+.tricks button { flex: 1; padding-inline: 0.3rem }
+.tricks [aria-pressed="true"] { border-color: var(--brass); color: var(--brass) }
 
 .note { margin: 0; color: var(--faded); font-size: 0.92rem; font-style: italic; line-height: 1.25 }
 .note.miss { color: #ff9a80 }

@@ -1,6 +1,13 @@
 // The bench where a throw is set up.
 import ../game
+import ./globe { Globe }
 import ./slider { Slider }
+
+table Trick  | label: Str   | swing: Int | tilt: Int {
+  cartwheel  | "Cartwheel"  | 0          | 0
+  somersault | "Somersault" | 90         | 0
+  pirouette  | "Pirouette"  | 0          | 90
+}
 
 pub view Controls() {
   <div class="controls">
@@ -14,10 +21,12 @@ pub view Controls() {
         <p class="note miss">"This arc goes {game.aim.passage().name} the beam."</p>
       }
     </section>
+    <div class="stand"><Globe/></div>
     <section class="axis">
       <h2>"The axis"</h2>
       <Slider dial={:swing}/>
       <Slider dial={:tilt}/>
+      <Tricks/>
     </section>
     <section class="spin">
       <h2>"The spin"</h2>
@@ -25,6 +34,23 @@ pub view Controls() {
       <p class="note">"About {game.aim.turns_to_beam().abs().to_fixed(2)} turns by the lamp."</p>
       <ThrowButton/>
     </section>
+  </div>
+}
+
+view Tricks() {
+  <div class="tricks">
+    for trick in Trick.all {
+      <button
+        class="small"
+        aria-pressed={game.aim.swing == trick.swing and game.aim.tilt == trick.tilt}
+        on.click={
+          game.set_dial(:swing, trick.swing)
+          game.set_dial(:tilt, trick.tilt)
+        }
+      >
+        {trick.label}
+      </button>
+    }
   </div>
 }
 

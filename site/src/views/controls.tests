@@ -74,3 +74,36 @@ test "a drag past the legal limits stops at them" {
   tab.finger_up()
   expect tab.value("Height") == "260" and tab.value("Reach") == "600"
 }
+
+test "the axis follows a drag over the globe, and stops at its edge" {
+  tab = open_tab("/")
+  tab.point_at(css(".globe"), 42, 0)
+  tab.pointer_down()
+  expect tab.texts(css(".axis .reading")) == ["30° right", "0°"]
+  tab.point_at(css(".globe"), -95, -95)
+  tab.pointer_up()
+  tab.point_at(css(".globe"), 0, 0)
+  expect tab.texts(css(".axis .reading")) == ["90° left", "45° up"]
+  expect tab.attribute(css(".head"), "transform") == "translate(-59.4 -59.4)"
+}
+
+test "a trick's button sets both of the axis's dials" {
+  tab = open_tab("/")
+  tab.click("Pirouette")
+  expect tab.texts(css(".axis .reading")) == ["0°", "90° up"]
+  tab.click("Somersault")
+  expect tab.texts(css(".axis .reading")) == ["90° right", "0°"]
+  expect tab.texts(css(".tricks [aria-pressed=true]")) == ["Somersault"]
+}
+
+test "the ribbon winds the way that the object will turn, and as far" {
+  tab = open_tab("/")
+
+  // That's half a second at half a turn a second, so it goes from the top round to the right.
+  for (dial, value) in [("Height", "123"), ("Reach", "561"), ("Spin", "30")] {
+    tab.type(dial, value)
+  }
+
+  ribbon = tab.attribute(css(".ribbon.far"), "d") else ""
+  expect ribbon.starts_with("M0 -72L") and ribbon.ends_with("L70.5 0")
+}
