@@ -18,7 +18,7 @@
   --red-paper: #d8432f;
 }
 
-body {
+body, .parlor {
   background: var(--night);
   color: var(--paper);
 }

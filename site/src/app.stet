@@ -5,7 +5,7 @@ import ./views/portrait { Portrait }
 import ./views/stage { Stage }
 
 view Page() {
-  <div class="dark">
+  <div class="parlor dark">
     <header><h1>"The Tumbling Silhouette"</h1></header>
     <main>
       <div class="wall"><div class="room"><Stage/><Portrait/></div></div>

@@ -45,7 +45,7 @@ pub fn Dial.describe(self, value: Int) -> Text {
     :height | :reach => "{value} cm"
     :swing => either_way(value, "°", "left", "right")
     :tilt => either_way(value, "°", "down", "up")
-    :spin => either_way(value, " rpm", "backspin", "forward")
+    :spin => either_way(value, " rpm", "back", "forward")
   }
 }
 

@@ -1,4 +1,4 @@
-.controls { display: grid; grid-template-columns: 1fr 0.85fr 1.2fr 1fr }
+.controls { display: grid; grid-template-columns: 1fr 0.8fr 1.25fr 1.2fr }
 .stand { align-self: center; margin-inline: 0.5rem -0.6rem }
 
 section {

@@ -31,7 +31,9 @@ pub view Controls() {
     <section class="spin">
       <h2>"The spin"</h2>
       <Slider dial={:spin}/>
-      <p class="note">"About {game.aim.turns_to_beam().abs().to_fixed(2)} turns by the lamp."</p>
+      <p class="note">
+        "About {game.aim.turns_to_beam().abs().to_fixed(2)} turns before the flash."
+      </p>
       <ThrowButton/>
     </section>
   </div>

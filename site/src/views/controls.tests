@@ -11,11 +11,11 @@ test "the dials say what they're set to, and what will come of it" {
     tab.type(dial, value)
   }
 
-  expect tab.texts(css(".reading")) == ["200 cm", "400 cm", "30° left", "45° up", "90 rpm backspin"]
+  expect tab.texts(css(".reading")) == ["200 cm", "400 cm", "30° left", "45° up", "90 rpm back"]
 
   // It peaks after 0.639 s and 2 m, and the beam is 2.8 m away. By then it has dropped 32 cm.
   expect tab.texts(css(".arc .note")) == ["It meets the beam after 0.89 s."]
-  expect tab.texts(css(".spin .note")) == ["About 1.34 turns by the lamp."]
+  expect tab.texts(css(".spin .note")) == ["About 1.34 turns before the flash."]
   expect tab.attribute(css(".handle"), "transform") == "translate(-96 -108)"
   expect tab.attribute(css(".crossing"), "cy") == "-70"
 }

@@ -14,7 +14,7 @@
 .cushion.plum { fill: #5d2238 }
 .piping { fill: none; stroke: #e2b657; opacity: 0.4 }
 
-.hand { transform-origin: -200px 165px; transition: rotate 0.35s ease-out }
+.hand { translate: 0 -62px; transform-origin: -200px 165px; transition: rotate 0.35s ease-out }
 .hand.flung { rotate: -9deg }
 .sleeve { fill: #10151d }
 .glove { fill: #ece3d0; stroke: #8f8570; stroke-linejoin: round }

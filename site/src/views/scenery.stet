@@ -45,7 +45,7 @@ pub view Cushions() {
 // An open hand in a white glove, with its palm under the origin.
 pub view Hand(has_let_go: Bool) {
   <g class="hand" class.flung={has_let_go}>
-    <path class="sleeve" d="M-58 68L-46 98L-190 190L-215 140z"/>
+    <path class="sleeve" d="M-58 68L-46 98L-250 228L-280 170z"/>
     <path
       class="glove"
       d="M-50 70Q-36 64-26 52q8-7 10 0q0 6-7 15Q2 72 20 66L42 53q8-2 5 5L28 78Q-4 95-42 90z"

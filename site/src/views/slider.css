@@ -1,9 +1,7 @@
-.dial { display: grid; grid-template-columns: auto 1fr auto; align-items: center; column-gap: 0.3rem }
-.name, .reading { grid-area: 1 / 1 / 2 / 4; white-space: nowrap }
+.dial { display: grid; grid-template-columns: auto 1fr auto auto; align-items: center; gap: 0 0.25rem }
 .name { color: var(--faded) }
-.reading { justify-self: end; font-variant-numeric: lining-nums tabular-nums }
-.track { position: relative; display: flex }
-input { width: 100%; min-width: 0; margin: 0 }
+.reading { margin-right: 0.2rem; font-variant-numeric: lining-nums; text-align: end; white-space: nowrap }
+input { grid-column: 1 / -1; width: 100%; min-width: 0; height: 1.5rem; margin: 0 }
 
 button {
   width: 1.75rem;

@@ -20,6 +20,8 @@ fn place_of(event: PointerEvent) -> Point {
 pub view Stage() {
   var is_dragging = false
   live pose = if game.is_throwing and game.sitting.toss is some(toss) { toss.pose() } else { held }
+  live underside =
+    game.model.body.parts.flat_map(part => part.corners.map(at => at.y)).min() else 0.0
   live is_flashing = game.phase == :flashing
 
   <svg
@@ -42,7 +44,9 @@ pub view Stage() {
     // The screen is farther away than the throw, so it appears a little higher.
     <g transform="translate(0 -20)"><Screen/></g>
     <path class="rays" d="M0 212L-115 85A156 156 0 0 0 115 85z"/>
-    <g transform={paths.translation(hand)}><Hand has_let_go={game.is_throwing}/></g>
+    <g transform={paths.translation(hand + xy(0, @underside))}>
+      <Hand has_let_go={game.is_throwing}/>
+    </g>
     if not game.is_throwing { <Arc on.grab={@is_dragging = true}/> }
     <g class="object" class.held={not game.is_throwing}>
       <LifeSize model={game.model} pose={@pose}/>
