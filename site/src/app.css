@@ -8,7 +8,10 @@ header {
   padding-inline: 1.25rem;
 }
 
-h1 { margin: 0; color: var(--brass); font-size: 1.5rem; font-style: italic; font-weight: 400 }
+h1 { margin: 0 auto 0 0; color: var(--brass); font-size: 1.5rem; font-style: italic; font-weight: 400 }
+
+.tally { display: flex; align-items: center; gap: 0.4rem; color: var(--brass); white-space: nowrap }
+.tally :global(svg) { fill: currentColor }
 
 .wall {
   overflow: hidden;

@@ -1,12 +1,28 @@
+import icons { Icon }
 import ./game
+import ./rules/commissions { book }
+import ./rules/grades { star_scores }
 import ./views/controls { Controls }
 import ./views/cutter { Cutter }
+import ./views/gallery { Gallery }
 import ./views/portrait { Portrait }
 import ./views/stage { Stage }
 
 view Page() {
+  var shows_album = false
+
   <div class="parlor dark">
-    <header><h1>"The Tumbling Silhouette"</h1></header>
+    <header>
+      <h1>"The Tumbling Silhouette"</h1>
+      <span class="tally">
+        <Icon name={icons.star}/>
+        "{game.album.total_stars()} of {book.size * star_scores.size}"
+        <span class="sr-only">" stars"</span>
+      </span>
+      <button class="ghost" on.click={@shows_album = true}>
+        <Icon name={icons.book_open}/>"Album"
+      </button>
+    </header>
     <main>
       <div class="wall"><div class="room"><Stage/><Portrait/></div></div>
       <div class="bench">
@@ -14,5 +30,6 @@ view Page() {
         <Cutter/>
       </div>
     </main>
+    if @shows_album { <Gallery on.close={@shows_album = false}/> }
   </div>
 }

@@ -1,6 +1,8 @@
 // The state of play, and the only ways to change it.
+import storage
 import ./drawing/models { Model }
-import ./rules/commissions { book }
+import ./rules/albums { Album, Best }
+import ./rules/commissions { Commission, book }
 import ./rules/dials { Dial }
 import ./rules/flights { Flight }
 import ./rules/geometry { Point }
@@ -10,7 +12,10 @@ import ./rules/throws { Throw }
 // A hidden tab gets no frames, so a throw picks up where it left off.
 const longest_frame_ms = 100.0
 
-pub var commission = book[0]
+live saved = storage.slot("album", Album())
+pub live album = @saved.value
+
+pub var commission = book[@album.next_unmatched(0) else 0]
 pub var sitting = Sitting(@commission.target())
 pub var aim = Throw {}
 
@@ -37,7 +42,32 @@ pub fn move_peak(to: Point) { dials.move_peak(edit @aim, to) }
 pub fn point_axis(at: Point) { dials.point_axis(edit @aim, at) }
 
 pub fn throw_or_skip() {
-  if not @sitting.launch(@aim) { @sitting.finish() }
+  if not @sitting.launch(@aim) { skip_ahead() }
+}
+
+fn skip_ahead() {
+  @sitting.finish()
+  keep_best()
+}
+
+fn keep_best() {
+  cutout = @laid else return
+  (title, best) = (@commission.title, Best { throw: cutout.throw, score: cutout.score })
+  @saved.change(it => it.keep(title, best))
+}
+
+// A throw that's under way still counts, toward the commission that it was made for.
+pub fn take_up(next: Commission) {
+  if next == @commission { return }
+  skip_ahead()
+  @commission = next
+  @sitting = Sitting(next.target())
+  @aim = Throw {}
+}
+
+pub fn take_up_next() {
+  after = (book.find(@commission) else -1) + 1
+  take_up(book[@album.next_unmatched(after) else 0])
 }
 
 task play_out {
@@ -48,5 +78,6 @@ task play_out {
     now = await Window.next_frame()
     @sitting.advance(min(now - last_frame, longest_frame_ms) / 1000.0)
     last_frame = now
+    keep_best()
   }
 }

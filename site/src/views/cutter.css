@@ -6,3 +6,4 @@ p { margin: 0; line-height: 1.3 }
 .verdict { display: grid; align-content: center; flex: 1; min-height: 4.9rem }
 .score { display: flex; align-items: center; gap: 0.75rem; font-size: 1.3rem }
 .score strong { font-size: 1.7rem; font-weight: 400 }
+.next { border: 1px solid var(--brass); color: var(--brass) }

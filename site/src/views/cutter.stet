@@ -1,4 +1,5 @@
 // What the cutter has to say: the commission, and then a verdict on each throw.
+import icons { Icon }
 import ../game
 import ../rules/grades { star_scores, stars }
 import ../rules/silhouettes { Percent }
@@ -24,10 +25,17 @@ fn opinion(score: Percent) -> Str {
 }
 
 pub view Cutter() {
-  <section class="cutter" aria-label="The cutter">
+  <section class="cutter" aria-label="The cutter" tabindex="-1">
     <h2>"Throw the {game.commission.object.noun}"</h2>
     <p class="remark">"“{game.commission.remark}”"</p>
     <div class="verdict" role="status"><Verdict/></div>
+    <div class="row">
+      if game.sitting.cutouts.any(cutout => stars(cutout.score) > 0) {
+        <button class="next end" on.click={game.take_up_next()}>
+          "Next profile" <Icon name={icons.arrow_right}/>
+        </button>
+      }
+    </div>
   </section>
 }
 

@@ -1,0 +1,13 @@
+// Steps that the page's tests share.
+import test_tabs { BrowserTab, css }
+
+pub fn throw_with_spin(tab: BrowserTab, spin: Int) {
+  tab.type("Spin", "{spin}")
+  tab.click("Throw")
+  tab.click("Skip ahead")
+}
+
+pub fn choose(tab: BrowserTab, title: Str) {
+  tab.click("Album")
+  tab.click(css(".title", text: title))
+}

@@ -1,0 +1,54 @@
+// The player's best throw for each commission.
+import json { Json }
+import ./commissions { book }
+import ./grades { stars }
+import ./silhouettes { Percent }
+import ./throws { Throw }
+
+pub data Best { throw: Throw, score: Percent }
+pub Best is Json
+
+// The keys are the commissions' titles.
+pub type Album { bests: Map<Text, Best> = Map() }
+pub Album is Json
+
+pub fn Album.new() -> Album { Album {} }
+
+pub fn Album.best(self, title: Str) -> Best? { @bests.get(title) }
+
+pub fn Album.keep(edit self, title: Str, latest: Best) {
+  claim @best(title)
+    == if old @best(title) is some(best) and best.score >= latest.score { best } else { latest }
+
+  // No score that has been earned is ever lost or lowered.
+  claim every other, best in old @bests { @best(other) is some(kept) and kept.score >= best.score }
+
+  if @best(title) is some(best) and best.score >= latest.score { return }
+  @bests[title] = latest
+}
+
+fn Album.stars_for(self, title: Str) -> Int { stars(@best(title)?.score else 0) }
+
+pub fn Album.total_stars(self) -> Int { book.sum(commission => @stars_for(commission.title)) }
+
+// The first commission without a star, looking from one place in the book and round again.
+pub fn Album.next_unmatched(self, from: Size) -> Size? {
+  for step in 0..book.size {
+    place = (from % book.size + step) % book.size
+    if @stars_for(book[place].title) == 0 { return place }
+  }
+
+  none
+}
+
+test "the search for an unmatched commission goes round the book" {
+  var album = Album()
+  for commission in book[1..] {
+    album.keep(commission.title, Best { throw: Throw {}, score: 85 })
+  }
+
+  album.keep(book[0].title, Best { throw: Throw {}, score: 74 })
+  expect album.next_unmatched(5) == 0 and album.total_stars() == 22
+  album.keep(book[0].title, Best { throw: Throw {}, score: 75 })
+  expect album.next_unmatched(5) is none
+}

@@ -1,0 +1,50 @@
+// The album: every commission, with the player's best cutout laid on it.
+import icons { Icon }
+import widgets/dialog
+import ../game
+import ../rules/commissions { Commission, book }
+import ./cameo { Cameo }
+import ./rating { Stars }
+
+pub view Gallery(on.close) {
+  <dialog.Dialog class="gallery" aria-label="The album" on.close={on.close()}>
+    <header>
+      <h2>"The album"</h2>
+      <button class="ghost icon" aria-label="Close" on.click={on.close()}>
+        <Icon name={icons.x}/>
+      </button>
+    </header>
+    <ul>
+      for commission in book key commission.title {
+        <li>
+          <Entry
+            commission={commission}
+            on.choose={
+              game.take_up(commission)
+              on.close()
+            }
+          />
+        </li>
+      }
+    </ul>
+  </dialog.Dialog>
+}
+
+view Entry(commission: Commission, on.choose) {
+  live target = commission.target()
+  live best = game.album.best(commission.title)
+  live cutout = if @best is some(best) { @target.cutout(best.throw) } else { none }
+
+  <button class="plain entry" aria-current={commission == game.commission} on.click={on.choose()}>
+    <span class="frame"><Cameo profile={@target.outline} cutout={@cutout?.outline}/></span>
+    <span class="title">{commission.title}</span>
+    <span class="standing">
+      if @best is some(best) {
+        <Stars score={best.score}/>
+        "{best.score}%"
+      } else {
+        "Not tried"
+      }
+    </span>
+  </button>
+}

@@ -1,0 +1,63 @@
+import test_tabs { css, open_tab, wait }
+import ../playing { choose, throw_with_spin }
+
+with test_tabs
+
+test "the album keeps the best throw, and a reload goes on to the first unmatched profile" {
+  tab = open_tab("/")
+  expect tab.texts(css(".tally")) == ["0 of 36 stars"]
+  throw_with_spin(tab, -35)
+  (profile, best) = (tab.attribute(css(".profile"), "d"), tab.attribute(css(".cutout"), "d"))
+  throw_with_spin(tab, 20)
+  tab.reload()
+  expect tab.texts(css(".caption")) == ["The Last Drop"]
+  expect tab.texts(css(".tally")) == ["2 of 36 stars"]
+  tab.click("Album")
+  expect tab.texts(css(".standing")) == ["89%"] + List<Text>.filled(11, "Not tried")
+  expect tab.attribute(css(".gallery .stars"), "aria-label") == "2 stars"
+  expect tab.count(css(".gallery .won")) == 2
+  expect tab.attribute(css(".gallery li:first-child .black"), "d") == profile
+  expect tab.attribute(css(".gallery .red"), "d") == best
+}
+
+test "a star opens the way to the next profile, which starts afresh" {
+  tab = open_tab("/")
+  throw_with_spin(tab, -32)
+  expect not tab.is_visible("Next profile")
+  throw_with_spin(tab, -36)
+  tab.click("Next profile")
+  expect tab.is_visible("Throw the teapot")
+  expect tab.value("Spin") == "20" and tab.count(css(".cutout")) == 0
+}
+
+test "leaving in the middle of a throw scores it against the profile that it was meant for" {
+  tab = open_tab("/")
+  tab.type("Spin", "-36")
+  tab.click("Throw")
+  wait(each(200ms, 1300ms, 3s))
+  choose(tab, "The Llama")
+  always(() => tab.count(css(".flash, .scissors, .cutout")) == 0, () => wait(5s))
+  tab.click("Album")
+  expect tab.texts(css(".standing")) == ["100%"] + List<Text>.filled(11, "Not tried")
+}
+
+test "two tabs that throw at once both get into the album" {
+  (first, second) = (open_tab("/"), open_tab("/"))
+  choose(second, "The Last Drop")
+  first.type("Spin", "-36")
+  second.type("Spin", "53")
+  first.click("Throw")
+  second.click("Throw")
+  wait(5s)
+  expect first.texts(css(".tally")) == ["6 of 36 stars"]
+  expect second.texts(css(".tally")) == ["6 of 36 stars"]
+}
+
+test "an album that can't be read is started again" {
+  tab = open_tab("/")
+  tab.store(:local, "album", `{"bests": {"The High Kick": {"throw": {}, "score": 900}}}`)
+  tab.reload()
+  expect tab.texts(css(".tally")) == ["0 of 36 stars"]
+  throw_with_spin(tab, -36)
+  expect tab.texts(css(".tally")) == ["3 of 36 stars"]
+}
