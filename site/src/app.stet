@@ -4,6 +4,7 @@ import ./rules/commissions { book }
 import ./rules/grades { star_scores }
 import ./views/controls { Controls }
 import ./views/cutter { Cutter }
+import ./views/cuttings { Cuttings }
 import ./views/gallery { Gallery }
 import ./views/portrait { Portrait }
 import ./views/stage { Stage }
@@ -28,6 +29,7 @@ view Page() {
       <div class="bench">
         <Controls/>
         <Cutter/>
+        <Cuttings/>
       </div>
     </main>
     if @shows_album { <Gallery on.close={@shows_album = false}/> }

@@ -18,6 +18,7 @@ pub live album = @saved.value
 pub var commission = book[@album.next_unmatched(0) else 0]
 pub var sitting = Sitting(@commission.target())
 pub var aim = Throw {}
+var picked: Int? = none
 
 pub live model = Model(@commission.object.body())
 pub live plan = Flight(@model.body, @aim)
@@ -25,13 +26,16 @@ pub live phase = @sitting.phase()
 pub live is_throwing = @phase != :finished
 pub live progress = @sitting.toss?.progress() else 0.0
 pub live last_passage = @sitting.toss?.flight.throw.passage()
+pub live cutouts = @sitting.cutouts
 
-// The cutout that's lying on the profile.
-pub live laid = if not @is_throwing and @last_passage == :through {
-  @sitting.cutouts.last()
+// Which cutout is lying on the profile: one that the player picked up, or else the last throw's.
+pub live laid_place = if @picked is none and not @is_throwing and @last_passage == :through {
+  some(@cutouts.size - 1)
 } else {
-  none
+  @picked
 }
+
+pub live laid = @laid_place.map(place => @cutouts[place])
 
 pub fn set_dial(dial: Dial, value: Int) { dial.set(edit @aim, value) }
 
@@ -41,7 +45,13 @@ pub fn move_peak(to: Point) { dials.move_peak(edit @aim, to) }
 
 pub fn point_axis(at: Point) { dials.point_axis(edit @aim, at) }
 
+pub fn pick_up(place: Int) {
+  @picked = place
+  @aim = @cutouts[place].throw
+}
+
 pub fn throw_or_skip() {
+  @picked = none
   if not @sitting.launch(@aim) { skip_ahead() }
 }
 
@@ -63,6 +73,7 @@ pub fn take_up(next: Commission) {
   @commission = next
   @sitting = Sitting(next.target())
   @aim = Throw {}
+  @picked = none
 }
 
 pub fn take_up_next() {

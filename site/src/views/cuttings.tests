@@ -1,0 +1,33 @@
+import test_tabs { css, open_tab }
+import ../playing { choose, throw_with_spin }
+
+with test_tabs
+
+test "each throw through the beam adds one cutout, and a miss adds none" {
+  tab = open_tab("/")
+  for spin in [20, -35, -32] { throw_with_spin(tab, spin) }
+  tab.type("Height", "260")
+  throw_with_spin(tab, 0)
+  expect tab.texts(css(".cuttings li span")) == ["66%", "89%", "34%"]
+  expect tab.count(css(".cutout")) == 0
+}
+
+test "picking up a cutout brings back its throw and its score, until the next throw" {
+  tab = open_tab("/")
+  for spin in [-35, 20] { throw_with_spin(tab, spin) }
+  tab.click("Go back to cutout 1, 89%")
+  expect tab.value("Spin") == "-35" and tab.texts(css(".score")) == ["89% overlap"]
+  expect tab.attribute(css(".cutout"), "d") == tab.attribute(css("li:last-child .red"), "d")
+  throw_with_spin(tab, -36)
+  expect tab.texts(css(".score")) == ["100% overlap"]
+}
+
+test "cutouts don't follow the player to another profile" {
+  tab = open_tab("/")
+  throw_with_spin(tab, 20)
+  tab.click("Go back to cutout 1, 34%")
+  choose(tab, "The High Kick")
+  expect tab.count(css(".cuttings li, .cutout")) == 2
+  choose(tab, "The Llama")
+  expect tab.count(css(".cuttings li, .cutout")) == 0
+}
