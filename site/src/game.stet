@@ -6,6 +6,7 @@ import ./rules/commissions { Commission, book }
 import ./rules/dials { Dial }
 import ./rules/flights { Flight }
 import ./rules/geometry { Point }
+import ./rules/hints { Hint }
 import ./rules/sittings { Sitting }
 import ./rules/throws { Throw }
 
@@ -18,6 +19,7 @@ pub live album = @saved.value
 pub var commission = book[@album.next_unmatched(0) else 0]
 pub var sitting = Sitting(@commission.target())
 pub var aim = Throw {}
+pub var next_hint = Hint.pose
 var picked: Int? = none
 
 pub live model = Model(@commission.object.body())
@@ -44,6 +46,11 @@ pub fn nudge(dial: Dial, step: Int) { set_dial(dial, dial.reading(@aim) + step) 
 pub fn move_peak(to: Point) { dials.move_peak(edit @aim, to) }
 
 pub fn point_axis(at: Point) { dials.point_axis(edit @aim, at) }
+
+pub fn take_hint() {
+  @aim = @next_hint.apply(@aim, @sitting.target.throw)
+  @next_hint = @next_hint.next()
+}
 
 pub fn pick_up(place: Int) {
   @picked = place
@@ -73,6 +80,7 @@ pub fn take_up(next: Commission) {
   @commission = next
   @sitting = Sitting(next.target())
   @aim = Throw {}
+  @next_hint = :pose
   @picked = none
 }
 

@@ -2,6 +2,7 @@
 import ../drawing/paths { pixels_per_meter }
 import ../drawing/solid { LifeSize }
 import ../game
+import ../rules/flights { Flight }
 import ../rules/throws { beam_radius }
 
 const dot_count = 44
@@ -21,6 +22,7 @@ pub view Arc(on.grab) {
         <LifeSize model={game.model} pose={game.plan.pose(@throw.seconds_to_beam() * share)}/>
       </g>
     }
+    if game.next_hint != :pose { <CuttersPose/> }
     for i in 1..dot_count {
       at = paths.pixels(@throw.position(@throw.seconds_to_land() * F64(i) / F64(dot_count)))
       <circle class="dot" cx={at.x} cy={at.y} r="2.4"/>
@@ -36,5 +38,14 @@ pub view Arc(on.grab) {
       <circle class="knob" r="14"/>
       <path class="arrows" d="M0-10l4 5h-8zM0 10l4-5h-8zM-10 0l5 4v-8zM10 0l-5 4v-8z"/>
     </g>
+  </g>
+}
+
+view CuttersPose() {
+  live pose = Flight(game.model.body, game.commission.throw).pose_at_beam()
+
+  <g class="cutters-pose">
+    <LifeSize model={game.model} pose={@pose}/>
+    <text y="-140">"the cutter’s pose"</text>
   </g>
 }

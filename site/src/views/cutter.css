@@ -7,3 +7,5 @@ p { margin: 0; line-height: 1.3 }
 .score { display: flex; align-items: center; gap: 0.75rem; font-size: 1.3rem }
 .score strong { font-size: 1.7rem; font-weight: 400 }
 .next { border: 1px solid var(--brass); color: var(--brass) }
+.row { --gap: 0.4rem }
+button { padding-inline: 0.6rem }

@@ -30,6 +30,9 @@ pub view Cutter() {
     <p class="remark">"“{game.commission.remark}”"</p>
     <div class="verdict" role="status"><Verdict/></div>
     <div class="row">
+      <button on.click={game.take_hint()}>
+        <Icon name={icons.lightbulb}/>{game.next_hint.label}
+      </button>
       if game.sitting.cutouts.any(cutout => stars(cutout.score) > 0) {
         <button class="next end" on.click={game.take_up_next()}>
           "Next profile" <Icon name={icons.arrow_right}/>
@@ -41,7 +44,12 @@ pub view Cutter() {
 
 view Verdict() {
   if game.is_throwing {
-    <p>{commentary(game.phase)}</p>
+    <p>
+      {commentary(game.phase)}
+      if game.phase != :flying and game.sitting.toss?.flight.flips_before_beam() == true {
+        " Did you see it flip?"
+      }
+    </p>
   } else if game.laid is some(cutout) {
     <p class="score"><strong>"{cutout.score}% overlap"</strong><Stars score={cutout.score}/></p>
     <p>
