@@ -2,7 +2,7 @@
 import storage
 import ./drawing/models { Model }
 import ./rules/albums { Album, Best }
-import ./rules/commissions { Commission, book }
+import ./rules/commissions { Commission, book, stranger }
 import ./rules/dials { Dial }
 import ./rules/flights { Flight }
 import ./rules/geometry { Point }
@@ -12,6 +12,7 @@ import ./rules/throws { Throw }
 
 // A hidden tab gets no frames, so a throw picks up where it left off.
 const longest_frame_ms = 100.0
+const stranger_count = 9999
 
 live saved = storage.slot("album", Album())
 pub live album = @saved.value
@@ -69,6 +70,7 @@ fn skip_ahead() {
 
 fn keep_best() {
   cutout = @laid else return
+  if not book.has(@commission) { return }
   (title, best) = (@commission.title, Best { throw: cutout.throw, score: cutout.score })
   @saved.change(it => it.keep(title, best))
 }
@@ -84,9 +86,15 @@ pub fn take_up(next: Commission) {
   @picked = none
 }
 
+pub fn take_up_stranger() { take_up(stranger(u32(1 + Random.below(stranger_count)))) }
+
+// Once the book is done, strangers follow one another for ever.
 pub fn take_up_next() {
-  after = (book.find(@commission) else -1) + 1
-  take_up(book[@album.next_unmatched(after) else 0])
+  if book.find(@commission) is some(place) and @album.next_unmatched(place + 1) is some(next) {
+    take_up(book[next])
+  } else {
+    take_up_stranger()
+  }
 }
 
 task play_out {

@@ -11,3 +11,9 @@ pub fn choose(tab: BrowserTab, title: Str) {
   tab.click("Album")
   tab.click(css(".title", text: title))
 }
+
+pub fn copy_the_cutter(tab: BrowserTab) {
+  tab.click("Show me the pose")
+  tab.click("Copy the arc and axis")
+  tab.click("Copy the whole throw")
+}

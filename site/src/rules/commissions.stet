@@ -1,4 +1,6 @@
 // The profiles that the cutter has ready, each with the throw that made it.
+import random
+import ./grades { stars }
 import ./objects { Object }
 import ./targets { Target }
 import ./throws { Throw }
@@ -83,4 +85,35 @@ pub const book: List<Commission> = [
 
 pub fn Commission.target(self) -> Target {
   Target.record(@object, @throw) else panic("a commission's throw crosses the beam")
+}
+
+// A profile that isn't in the book. The cutter throws at random until one is worth keeping.
+pub fn stranger(number: u32) -> Commission {
+  var dice = random.new(number)
+  object = Object.all[dice.below(Object.all.size)]
+  loop {
+    throw = Throw {
+      height: 90 + dice.below(140),
+      reach: 320 + dice.below(260),
+      swing: dice.below(181) - 90,
+      tilt: dice.below(141) - 70,
+      spin: dice.below(141) - 70,
+    }
+
+    if is_worth_keeping(object, throw) {
+      return Commission {
+        title: "Stranger No. {number}",
+        remark: "This one came in off the street. I threw with my eyes shut.",
+        object,
+        throw,
+      }
+    }
+  }
+}
+
+// Its shadow should be well inside the light, and shouldn't be matched without touching a dial.
+fn is_worth_keeping(object: Object, throw: Throw) -> Bool {
+  throw.position(throw.seconds_to_beam()).y.abs() < 0.3
+    and Target.record(object, throw) is some(target)
+    and target.score(Throw {}).map(stars) == 0
 }

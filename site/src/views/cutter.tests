@@ -1,5 +1,5 @@
 import test_tabs { becomes_true, css, open_tab, wait }
-import ../playing { choose }
+import ../playing { choose, copy_the_cutter }
 import ../rules/commissions { book }
 
 with test_tabs
@@ -28,30 +28,24 @@ test "the whole book can be played through, and hints cost nothing" {
   tab = open_tab("/")
   for commission in book {
     expect tab.texts(css(".caption")) == [commission.title]
-    for step in [
-      "Show me the pose",
-      "Copy the arc and axis",
-      "Copy the whole throw",
-      "Throw",
-      "Skip ahead",
-    ] {
-      tab.click(step)
-    }
-
+    copy_the_cutter(tab)
+    tab.click("Throw")
+    tab.click("Skip ahead")
     expect tab.texts(css(".verdict p")) == ["100% overlap", "I couldn’t tell them apart!"]
     tab.click("Next profile")
   }
 
   expect tab.texts(css(".tally")) == ["36 of 36 stars"]
+  expect tab.has_text(css(".caption"), "Stranger No.")
+  tab.click("Album")
+  expect tab.is_visible("Every profile in the book has its likeness. The cutter bows.")
 }
 
 test "the cutter points out a flip" {
   tab = open_tab("/")
   choose(tab, "The Garden Gnome")
-  for step in ["Show me the pose", "Copy the arc and axis", "Copy the whole throw", "Throw"] {
-    tab.click(step)
-  }
-
+  copy_the_cutter(tab)
+  tab.click("Throw")
   wait(3200ms)
   expect tab.is_visible("Flash! Did you see it flip?")
 }

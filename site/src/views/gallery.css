@@ -33,3 +33,5 @@ li { margin: 0 }
 
 .title { font-size: 1rem; font-style: italic }
 .standing { display: flex; align-items: center; gap: 0.4rem; color: var(--faded) }
+footer { display: flex; flex-wrap: wrap; align-items: center; justify-content: center; gap: 1rem }
+footer p { margin: 0; font-style: italic }

@@ -27,6 +27,20 @@ pub view Gallery(on.close) {
         </li>
       }
     </ul>
+    <footer>
+      if game.album.next_unmatched(0) is none {
+        <p>"Every profile in the book has its likeness. The cutter bows."</p>
+      }
+      <button
+        on.click={
+          game.take_up_stranger()
+          on.close()
+        }
+      >
+        <Icon name={icons.dices}/>
+        "Invite a stranger"
+      </button>
+    </footer>
   </dialog.Dialog>
 }
 

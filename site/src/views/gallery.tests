@@ -1,5 +1,5 @@
 import test_tabs { css, open_tab, wait }
-import ../playing { choose, throw_with_spin }
+import ../playing { choose, copy_the_cutter, throw_with_spin }
 
 with test_tabs
 
@@ -60,4 +60,18 @@ test "an album that can't be read is started again" {
   expect tab.texts(css(".tally")) == ["0 of 36 stars"]
   throw_with_spin(tab, -36)
   expect tab.texts(css(".tally")) == ["3 of 36 stars"]
+}
+
+test "a stranger can be matched, stays out of the album, and is followed by another" {
+  tab = open_tab("/")
+  tab.click("Album")
+  tab.click("Invite a stranger")
+  first = tab.texts(css(".caption"))
+  copy_the_cutter(tab)
+  tab.click("Throw")
+  tab.click("Skip ahead")
+  expect tab.texts(css(".score")) == ["100% overlap"]
+  expect tab.stored(:local, "album") is none
+  tab.click("Next profile")
+  expect tab.has_text(css(".caption"), "Stranger No.") and tab.texts(css(".caption")) != first
 }
