@@ -2,6 +2,7 @@ import icons { Icon }
 import ./game
 import ./rules/commissions { book }
 import ./rules/grades { star_scores }
+import ./sound
 import ./views/controls { Controls }
 import ./views/cutter { Cutter }
 import ./views/cuttings { Cuttings }
@@ -22,6 +23,14 @@ view Page() {
       </span>
       <button class="ghost" on.click={@shows_album = true}>
         <Icon name={icons.book_open}/>"Album"
+      </button>
+      <button
+        class="ghost icon"
+        aria-label="Sound"
+        aria-pressed={sound.is_on}
+        on.click={sound.toggle()}
+      >
+        <Icon name={if sound.is_on { icons.volume_2 } else { icons.volume_x }}/>
       </button>
     </header>
     <main>

@@ -30,3 +30,11 @@ test "scissors cut the shadow out, and it's scored once it lies on the profile" 
     == ["34% overlap", "Somebody else entirely. Next star at 75%."]
   expect tab.texts(css(".seal text")) == ["34%"]
 }
+
+test "the sound stays off once it's turned off" {
+  tab = open_tab("/")
+  expect tab.attribute("Sound", "aria-pressed") == "true"
+  tab.click("Sound")
+  tab.reload()
+  expect tab.attribute("Sound", "aria-pressed") == "false"
+}

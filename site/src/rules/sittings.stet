@@ -7,6 +7,8 @@ import ./throws { Throw }
 // A flight is shown this many times slower than life.
 const slow_motion = 2.4
 
+pub const cutting_seconds = 1.4
+
 pub type Phase = flying | flashing | falling | cutting | laying | finished
 
 // One throw as it plays out. `seconds` is how long it has been in its phase.
@@ -29,7 +31,7 @@ fn Toss.phase_seconds(self) -> F64 {
     :flying => throw.seconds_to_land() * slow_motion + 0.4
     :flashing => 0.55
     :falling => 0.45
-    :cutting => 1.4
+    :cutting => cutting_seconds
     :laying => 0.6
     :finished => F64.infinity()
   }
