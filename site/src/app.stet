@@ -1,4 +1,5 @@
 import icons { Icon }
+import widgets/shortcuts
 import ./game
 import ./rules/commissions { book }
 import ./rules/grades { star_scores }
@@ -7,32 +8,29 @@ import ./views/controls { Controls }
 import ./views/cutter { Cutter }
 import ./views/cuttings { Cuttings }
 import ./views/gallery { Gallery }
+import ./views/help { Help }
 import ./views/portrait { Portrait }
 import ./views/stage { Stage }
 
-view Page() {
-  var shows_album = false
+var shows_album = false
+var shows_help = false
+var listener = shortcuts.Listener()
 
-  <div class="parlor dark">
-    <header>
-      <h1>"The Tumbling Silhouette"</h1>
-      <span class="tally">
-        <Icon name={icons.star}/>
-        "{game.album.total_stars()} of {book.size * star_scores.size}"
-        <span class="sr-only">" stars"</span>
-      </span>
-      <button class="ghost" on.click={@shows_album = true}>
-        <Icon name={icons.book_open}/>"Album"
-      </button>
-      <button
-        class="ghost icon"
-        aria-label="Sound"
-        aria-pressed={sound.is_on}
-        on.click={sound.toggle()}
-      >
-        <Icon name={if sound.is_on { icons.volume_2 } else { icons.volume_x }}/>
-      </button>
-    </header>
+fn press(event: KeyEvent) {
+  // A held key would otherwise throw and skip by turns, or use up every hint.
+  if event.repeat { return }
+  shortcut = @listener.press(event, help.commands) else return
+  match shortcut {
+    :throw => game.throw_or_skip()
+    :hint => game.take_hint()
+    :album => @shows_album = true
+    :help => @shows_help = true
+  }
+}
+
+view Page() {
+  <div class="parlor dark" on.keydown={press(event)}>
+    <Masthead/>
     <main>
       <div class="wall"><div class="room"><Stage/><Portrait/></div></div>
       <div class="bench">
@@ -42,5 +40,31 @@ view Page() {
       </div>
     </main>
     if @shows_album { <Gallery on.close={@shows_album = false}/> }
+    if @shows_help { <Help on.close={@shows_help = false}/> }
   </div>
+}
+
+view Masthead() {
+  <header>
+    <h1>"The Tumbling Silhouette"</h1>
+    <span class="tally">
+      <Icon name={icons.star}/>
+      "{game.album.total_stars()} of {book.size * star_scores.size}"
+      <span class="sr-only">" stars"</span>
+    </span>
+    <button class="ghost" on.click={@shows_album = true}>
+      <Icon name={icons.book_open}/>"Album"
+    </button>
+    <button class="ghost" on.click={@shows_help = true}>
+      <Icon name={icons.info}/>"How to play"
+    </button>
+    <button
+      class="ghost icon"
+      aria-label="Sound"
+      aria-pressed={sound.is_on}
+      on.click={sound.toggle()}
+    >
+      <Icon name={if sound.is_on { icons.volume_2 } else { icons.volume_x }}/>
+    </button>
+  </header>
 }

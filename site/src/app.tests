@@ -38,3 +38,20 @@ test "the sound stays off once it's turned off" {
   tab.reload()
   expect tab.attribute("Sound", "aria-pressed") == "false"
 }
+
+test "the keys do what the help says" {
+  tab = open_tab("/")
+  tab.press("?")
+  expect tab.is_visible("Throw, or skip ahead")
+  tab.press("t")
+  tab.press("escape")
+  expect tab.is_visible("Throw")
+  tab.press("h")
+  expect tab.is_visible("Copy the arc and axis")
+  tab.press_in("Spin", "t")
+  expect tab.is_visible("Up it goes…")
+  tab.press("t")
+  expect tab.texts(css(".score")) == ["34% overlap"]
+  tab.press("a")
+  expect tab.is_visible("Invite a stranger")
+}

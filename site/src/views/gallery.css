@@ -1,13 +1,3 @@
-.gallery {
-  width: 66rem;
-  max-width: calc(100vw - 1.5rem);
-  border: 1px solid #8b7444;
-  background: url(/wallpaper.svg), #1a332f;
-  color: var(--paper);
-}
-
-header { display: flex; align-items: center; justify-content: space-between }
-
 ul {
   display: grid;
   grid-template-columns: repeat(auto-fill, minmax(min(9.5rem, 45%), 1fr));

@@ -1,20 +1,14 @@
 // The album: every commission, with the player's best cutout laid on it.
 import icons { Icon }
-import widgets/dialog
 import ../game
 import ../rules/commissions { Commission, book }
 import ./cameo { Cameo }
+import ./panel { Panel }
 import ./rating { Stars }
 
 pub view Gallery(on.close) {
-  <dialog.Dialog class="gallery" aria-label="The album" on.close={on.close()}>
-    <header>
-      <h2>"The album"</h2>
-      <button class="ghost icon" aria-label="Close" on.click={on.close()}>
-        <Icon name={icons.x}/>
-      </button>
-    </header>
-    <ul>
+  <Panel title="The album" is_wide={true} on.close={on.close()}>
+    <ul class="gallery">
       for commission in book key commission.title {
         <li>
           <Entry
@@ -41,7 +35,7 @@ pub view Gallery(on.close) {
         "Invite a stranger"
       </button>
     </footer>
-  </dialog.Dialog>
+  </Panel>
 }
 
 view Entry(commission: Commission, on.choose) {

@@ -1,0 +1,2 @@
+li { margin-block: 0.5rem }
+strong { color: var(--brass) }

@@ -1,0 +1,40 @@
+import widgets/shortcuts { Command }
+import ../rules/grades { star_scores }
+import ./panel { Panel }
+
+pub type Shortcut = throw | hint | album | help
+
+pub live commands = [
+  Command { id: Shortcut.throw, label: "Throw, or skip ahead", keys: "t" },
+  Command { id: Shortcut.hint, label: "Take the next hint", keys: "h" },
+  Command { id: Shortcut.album, label: "Open the album", keys: "a" },
+  Command { id: Shortcut.help, label: "Show this page", keys: "?" },
+]
+
+pub view Help(on.close) {
+  <Panel title="How to play" on.close={on.close()}>
+    <p>"The cutter once threw this very object, and framed its shadow. Make the same shadow."</p>
+    <ol>
+      <li>
+        <strong>"Set the arc. "</strong>
+        "Drag the brass knob at its peak. The dots have to cross the upright line in the light, "
+        "or there’s no flash. Near the line’s ends, the edge of the light clips the shadow."
+      </li>
+      <li>
+        <strong>"Choose an axis and a spin. "</strong>
+        "Drag the needle over the globe. The green arrow shows how far a steady spin would turn "
+        "before the lamp, but uneven things wobble, and sometimes flip right over."
+      </li>
+      <li>
+        <strong>"Throw. "</strong>
+        "The frozen shadow is cut out, and laid in red on the profile, center on center. "
+        "Your score is the area that both cover, out of the area that either covers."
+      </li>
+    </ol>
+    <p>
+      "Stars come at {star_scores[0]}%, {star_scores[1]}% and {star_scores[2]}%. "
+      "Any pose with the right shadow will do, and hints and extra throws cost nothing."
+    </p>
+    <shortcuts.Sheet commands={@commands}/>
+  </Panel>
+}
