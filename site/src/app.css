@@ -14,11 +14,13 @@ h1 { margin: 0 auto 0 0; color: var(--brass); font-size: 1.5rem; font-style: ita
 .tally :global(svg) { fill: currentColor }
 
 .wall {
+  --skirting: 86%;
+  --floor: 92%;
   overflow: hidden;
   border-block: 1px solid var(--seam);
   background:
     radial-gradient(ellipse 75% 110% at 45% 45%, transparent 35%, #000a),
-    linear-gradient(transparent 86%, #4a3320 86%, #2e1f13 87%, #2a1c11 92%, #150e08 92%, #3a2817),
+    linear-gradient(transparent var(--skirting), #40291a 0, #2a1c11 var(--floor), #150e08 0, #3a2817),
     url(/wallpaper.svg) center top,
     #1f3d38;
 }
@@ -32,7 +34,7 @@ h1 { margin: 0 auto 0 0; color: var(--brass); font-size: 1.5rem; font-style: ita
   display: grid;
   grid-template-columns: 900fr 380fr;
   align-items: start;
-  max-width: clamp(50rem, (100dvh - 18.5rem) * 2.56, 100rem);
+  max-width: clamp(50rem, (100dvh - 20.5rem) * 2.56, 100rem);
   margin-inline: auto;
 }
 
@@ -41,4 +43,26 @@ h1 { margin: 0 auto 0 0; color: var(--brass); font-size: 1.5rem; font-style: ita
   grid-template-columns: 900fr 380fr;
   max-width: 82rem;
   margin-inline: auto;
+}
+
+@media (max-width: 70rem) {
+  .bench { grid-template-columns: 3fr 2fr }
+}
+
+/* On a phone the frame hangs above the stage, with the cutter's words below. */
+@media (max-width: 44rem) {
+  header { flex-wrap: wrap; gap: 0 0.25rem; padding: 0.4rem 0.75rem 0.2rem }
+  h1 { width: 100%; font-size: 1.3rem }
+  .tally { margin-right: auto }
+  .wall { --skirting: 92%; --floor: 96% }
+
+  .room {
+    --screen-x: 0px;
+    --screen-y: 400px;
+    display: flex;
+    flex-direction: column-reverse;
+    align-items: center;
+  }
+
+  .bench { grid-template-columns: 100%; padding-bottom: 4.5rem }
 }

@@ -32,7 +32,7 @@ view Page() {
   <div class="parlor dark" on.keydown={press(event)}>
     <Masthead/>
     <main>
-      <div class="wall"><div class="room"><Stage/><Portrait/></div></div>
+      <div class="wall"><div id="room" class="room"><Stage/><Portrait/></div></div>
       <div class="bench">
         <Controls/>
         <Cutter/>

@@ -1,4 +1,4 @@
-import test_tabs { css, open_tab, wait }
+import test_tabs { becomes_true, css, open_tab, wait }
 
 with test_tabs
 
@@ -54,4 +54,24 @@ test "the keys do what the help says" {
   expect tab.texts(css(".score")) == ["34% overlap"]
   tab.press("a")
   expect tab.is_visible("Invite a stranger")
+}
+
+test "the page fits a phone, a tablet and a laptop" {
+  tab = open_tab("/")
+  tab.resize(each(340, 390, 720, 900, 1130, 1280), 800)
+  tab.type("Spin", "120")
+  tab.click("Throw")
+  tab.click("Skip ahead")
+  for part in ["html", ".arc", ".axis", ".spin", ".cutter"] {
+    expect not tab.overflows_horizontally(css(part))
+  }
+}
+
+test "on a phone, throwing brings the room back into sight" {
+  tab = open_tab("/")
+  tab.resize(390, 700)
+  tab.focus("Pirouette")
+  expect tab.bounding_box(css(".room")).y < 0.0
+  tab.click("Throw")
+  expect becomes_true(1s, () => tab.bounding_box(css(".room")).y > -1.0)
 }

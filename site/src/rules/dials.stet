@@ -43,15 +43,15 @@ pub fn Dial.set(self, edit throw: Throw, wanted: Int) {
 pub fn Dial.describe(self, value: Int) -> Text {
   match self {
     :height | :reach => "{value} cm"
-    :swing => either_way(value, "°", "left", "right")
-    :tilt => either_way(value, "°", "down", "up")
-    :spin => either_way(value, " rpm", "back", "forward")
+    :swing => either_way(value, "left", "right")
+    :tilt => either_way(value, "down", "up")
+    :spin => if value < 0 { "{-value} rpm back" } else { "{value} rpm" }
   }
 }
 
-fn either_way(value: Int, unit: Str, negative: Str, positive: Str) -> Text {
-  if value == 0 { return "0{unit}" }
-  "{value.abs()}{unit} {if value < 0 { negative } else { positive }}"
+fn either_way(degrees: Int, negative: Str, positive: Str) -> Text {
+  if degrees == 0 { return "0°" }
+  "{degrees.abs()}° {if degrees < 0 { negative } else { positive }}"
 }
 
 fn nearest(value: F64) -> Int { value.round().to_int_clamped() }

@@ -18,3 +18,16 @@ section {
 .note { margin: 0; color: var(--faded); font-size: 0.92rem; font-style: italic; line-height: 1.25 }
 .note.miss { color: #ff9a80 }
 .throw { min-height: 3.4rem; margin-top: auto; font-size: 1.4rem; font-style: italic }
+
+@media (max-width: 70rem) {
+  .controls { grid-template: "arc spin" "globe axis" / 1fr 1.3fr }
+  .arc { grid-area: arc }
+  .spin { grid-area: spin }
+  .axis { grid-area: axis }
+  .stand { grid-area: globe; justify-self: center; width: min(100%, 12rem); margin: 0 }
+}
+
+@media (max-width: 44rem) {
+  section { margin-block: 0.6rem; padding-inline: 0.75rem; border: 0 }
+  .throw { position: fixed; inset: auto 0.75rem 0.6rem; z-index: 1; box-shadow: 0 0 12px 10px var(--night) }
+}

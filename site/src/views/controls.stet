@@ -16,7 +16,7 @@ pub view Controls() {
       <Slider dial={:height}/>
       <Slider dial={:reach}/>
       if game.aim.passage() == :through {
-        <p class="note">"It meets the beam after {game.aim.seconds_to_beam().to_fixed(2)} s."</p>
+        <p class="note">"{game.aim.seconds_to_beam().to_fixed(2)} s to the beam."</p>
       } else {
         <p class="note miss">"This arc goes {game.aim.passage().name} the beam."</p>
       }
@@ -31,9 +31,7 @@ pub view Controls() {
     <section class="spin">
       <h2>"The spin"</h2>
       <Slider dial={:spin}/>
-      <p class="note">
-        "About {game.aim.turns_to_beam().abs().to_fixed(2)} turns before the flash."
-      </p>
+      <p class="note">"About {game.aim.turns_to_beam().abs().to_fixed(2)} turns on the way."</p>
       <ThrowButton/>
     </section>
   </div>
@@ -57,8 +55,16 @@ view Tricks() {
 }
 
 view ThrowButton() {
-  // The second half of a double click would skip the throw that the first half began.
-  <button class="primary throw" on.click={if event.click_count != 2 { game.throw_or_skip() }}>
+  fn press(event: PointerEvent) {
+    // The second half of a double click would skip the throw that the first half began.
+    if event.click_count == 2 { return }
+    game.throw_or_skip()
+
+    // On a phone, reaching the dials may have scrolled the room away.
+    Window.scroll_into_view("room")
+  }
+
+  <button class="primary throw" on.click={press(event)}>
     if game.is_throwing { "Skip ahead" } else { "Throw" }
   </button>
 }

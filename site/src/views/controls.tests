@@ -4,7 +4,7 @@ with test_tabs
 
 test "the dials say what they're set to, and what will come of it" {
   tab = open_tab("/")
-  expect tab.texts(css(".reading")) == ["110 cm", "560 cm", "0°", "0°", "20 rpm forward"]
+  expect tab.texts(css(".reading")) == ["110 cm", "560 cm", "0°", "0°", "20 rpm"]
   for (dial, value) in [
     ("Height", "200"), ("Reach", "400"), ("Swing", "-30"), ("Tilt", "45"), ("Spin", "-90"),
   ] {
@@ -14,8 +14,8 @@ test "the dials say what they're set to, and what will come of it" {
   expect tab.texts(css(".reading")) == ["200 cm", "400 cm", "30° left", "45° up", "90 rpm back"]
 
   // It peaks after 0.639 s and 2 m, and the beam is 2.8 m away. By then it has dropped 32 cm.
-  expect tab.texts(css(".arc .note")) == ["It meets the beam after 0.89 s."]
-  expect tab.texts(css(".spin .note")) == ["About 1.34 turns before the flash."]
+  expect tab.texts(css(".arc .note")) == ["0.89 s to the beam."]
+  expect tab.texts(css(".spin .note")) == ["About 1.34 turns on the way."]
   expect tab.attribute(css(".handle"), "transform") == "translate(-96 -108)"
   expect tab.attribute(css(".crossing"), "cy") == "-70"
 }

@@ -10,9 +10,9 @@ test "hints give away the pose, then the arc and axis, and then the spin" {
   expect tab.count(css(".cutters-pose")) == 0
   tab.click("Show me the pose")
   expect tab.count(css(".cutters-pose")) == 1
-  expect tab.texts(css(".reading")) == ["110 cm", "560 cm", "0°", "0°", "20 rpm forward"]
+  expect tab.texts(css(".reading")) == ["110 cm", "560 cm", "0°", "0°", "20 rpm"]
   tab.click("Copy the arc and axis")
-  expect tab.texts(css(".reading")) == ["130 cm", "500 cm", "30° left", "50° up", "20 rpm forward"]
+  expect tab.texts(css(".reading")) == ["130 cm", "500 cm", "30° left", "50° up", "20 rpm"]
   tab.click("Copy the whole throw")
   expect tab.value("Spin") == "36"
 

@@ -21,3 +21,7 @@ text { fill: var(--ink); text-anchor: middle }
 }
 
 @keyframes stamp { from { scale: 2; opacity: 0 } }
+
+@media (max-width: 44rem) {
+  .portrait { width: 46%; margin-bottom: -4% }
+}

@@ -1,4 +1,4 @@
-.cord { stroke: #8b7444; stroke-width: 1.5 }
+.cord { fill: none; stroke: #8b7444; stroke-width: 1.5 }
 .drop-shadow { fill: #000; opacity: 0.25 }
 .sheet { fill: #5b5744 }
 .roller { fill: #4a2e19 }

@@ -2,7 +2,8 @@
 
 pub view PaperScreen() {
   <g>
-    <path class="cord" d="M-150 -178V-260M150 -178V-260"/>
+    <path class="cord" d="M-150 -178L0 -226L150 -178"/>
+    <circle class="brass" cy="-226" r="4"/>
     <rect class="drop-shadow" x="-174" y="-168" width="360" height="348" rx="4"/>
     <rect class="sheet" x="-180" y="-176" width="360" height="348"/>
     for y in [-176, 172] {
