@@ -1,5 +1,12 @@
 // Steps that the page's tests share.
-import test_tabs { BrowserTab, css }
+import test_tabs { BrowserTab, css, open_tab }
+
+// With the sound off, a test can stay in the simulated browser, which is much quicker.
+pub fn open_quietly() -> BrowserTab {
+  tab = open_tab("/")
+  tab.store(:local, "sound", "false")
+  tab
+}
 
 pub fn throw_with_spin(tab: BrowserTab, spin: Int) {
   tab.type("Spin", "{spin}")

@@ -1,9 +1,10 @@
 import test_tabs { css, open_tab, wait }
+import ../playing { open_quietly }
 
 with test_tabs
 
 test "the dials say what they're set to, and what will come of it" {
-  tab = open_tab("/")
+  tab = open_quietly()
   expect tab.texts(css(".reading")) == ["110 cm", "560 cm", "0°", "0°", "20 rpm"]
   for (dial, value) in [
     ("Height", "200"), ("Reach", "400"), ("Swing", "-30"), ("Tilt", "45"), ("Spin", "-90"),
@@ -21,7 +22,7 @@ test "the dials say what they're set to, and what will come of it" {
 }
 
 test "a nudge moves a dial by one, and stops at its end" {
-  tab = open_tab("/")
+  tab = open_quietly()
   tab.type("Spin", "119")
   for _ in 0..3 { tab.click("Increase spin") }
   expect tab.value("Spin") == "120"
@@ -31,7 +32,7 @@ test "a nudge moves a dial by one, and stops at its end" {
 
 test "an arc that misses the beam is warned of, and gives no flash and no cutout" {
   (dial, value, way) = each(("Height", "260", "over"), ("Reach", "240", "under"))
-  tab = open_tab("/")
+  tab = open_quietly()
   tab.type(dial, value)
   expect tab.is_visible("This arc goes {way} the beam.")
   tab.click("Throw")
@@ -41,7 +42,7 @@ test "an arc that misses the beam is warned of, and gives no flash and no cutout
 }
 
 test "moving a dial can't steer a throw that's in the air" {
-  tab = open_tab("/")
+  tab = open_quietly()
   tab.type("Spin", "-36")
   tab.click("Throw")
   wait(300ms)
@@ -52,13 +53,13 @@ test "moving a dial can't steer a throw that's in the air" {
 }
 
 test "a double click throws once, and doesn't skip" {
-  tab = open_tab("/")
+  tab = open_quietly()
   tab.double_click("Throw")
   expect tab.is_visible("Up it goes…")
 }
 
 test "the top of the arc follows a drag, until it's let go" {
-  tab = open_tab("/")
+  tab = open_quietly()
   tab.point_at(css(".stage"), 0, 0)
   tab.pointer_down()
   tab.point_at(css(".stage"), -60, -120)
@@ -68,7 +69,7 @@ test "the top of the arc follows a drag, until it's let go" {
 }
 
 test "a drag past the legal limits stops at them" {
-  tab = open_tab("/")
+  tab = open_quietly()
   tab.finger_down(css(".stage"), 0, 0)
   tab.finger_move(css(".stage"), 400, -245)
   tab.finger_up()
@@ -76,7 +77,7 @@ test "a drag past the legal limits stops at them" {
 }
 
 test "the axis follows a drag over the globe, and stops at its edge" {
-  tab = open_tab("/")
+  tab = open_quietly()
   tab.point_at(css(".globe"), 42, 0)
   tab.pointer_down()
   expect tab.texts(css(".axis .reading")) == ["30° right", "0°"]
@@ -88,7 +89,7 @@ test "the axis follows a drag over the globe, and stops at its edge" {
 }
 
 test "a trick's button sets both of the axis's dials" {
-  tab = open_tab("/")
+  tab = open_quietly()
   tab.click("Pirouette")
   expect tab.texts(css(".axis .reading")) == ["0°", "90° up"]
   tab.click("Somersault")
@@ -97,7 +98,7 @@ test "a trick's button sets both of the axis's dials" {
 }
 
 test "the ribbon winds the way that the object will turn, and as far" {
-  tab = open_tab("/")
+  tab = open_quietly()
 
   // That's half a second at half a turn a second, so it goes from the top round to the right.
   for (dial, value) in [("Height", "123"), ("Reach", "561"), ("Spin", "30")] {

@@ -1,11 +1,11 @@
 import test_tabs { becomes_true, css, open_tab, wait }
-import ../playing { choose, copy_the_cutter }
+import ../playing { open_quietly, choose, copy_the_cutter }
 import ../rules/commissions { book }
 
 with test_tabs
 
 test "hints give away the pose, then the arc and axis, and then the spin" {
-  tab = open_tab("/")
+  tab = open_quietly()
   choose(tab, "The Llama")
   expect tab.count(css(".cutters-pose")) == 0
   tab.click("Show me the pose")
@@ -25,7 +25,7 @@ test "hints give away the pose, then the arc and axis, and then the spin" {
 
 test "the whole book can be played through, and hints cost nothing" {
   set_time_limit(120s)
-  tab = open_tab("/")
+  tab = open_quietly()
   for commission in book {
     expect tab.texts(css(".caption")) == [commission.title]
     copy_the_cutter(tab)
@@ -42,7 +42,7 @@ test "the whole book can be played through, and hints cost nothing" {
 }
 
 test "the cutter points out a flip" {
-  tab = open_tab("/")
+  tab = open_quietly()
   choose(tab, "The Garden Gnome")
   copy_the_cutter(tab)
   tab.click("Throw")

@@ -1,10 +1,10 @@
 import test_tabs { css, open_tab }
-import ../playing { choose, throw_with_spin }
+import ../playing { open_quietly, choose, throw_with_spin }
 
 with test_tabs
 
 test "each throw through the beam adds one cutout, and a miss adds none" {
-  tab = open_tab("/")
+  tab = open_quietly()
   for spin in [20, -35, -32] { throw_with_spin(tab, spin) }
   tab.type("Height", "260")
   throw_with_spin(tab, 0)
@@ -13,7 +13,7 @@ test "each throw through the beam adds one cutout, and a miss adds none" {
 }
 
 test "picking up a cutout brings back its throw and its score, until the next throw" {
-  tab = open_tab("/")
+  tab = open_quietly()
   for spin in [-35, 20] { throw_with_spin(tab, spin) }
   tab.click("Go back to cutout 1, 89%")
   expect tab.value("Spin") == "-35" and tab.texts(css(".score")) == ["89% overlap"]
@@ -23,7 +23,7 @@ test "picking up a cutout brings back its throw and its score, until the next th
 }
 
 test "cutouts don't follow the player to another profile" {
-  tab = open_tab("/")
+  tab = open_quietly()
   throw_with_spin(tab, 20)
   tab.click("Go back to cutout 1, 34%")
   choose(tab, "The High Kick")

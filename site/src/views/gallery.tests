@@ -1,10 +1,10 @@
 import test_tabs { css, open_tab, wait }
-import ../playing { choose, copy_the_cutter, throw_with_spin }
+import ../playing { open_quietly, choose, copy_the_cutter, throw_with_spin }
 
 with test_tabs
 
 test "the album keeps the best throw, and a reload goes on to the first unmatched profile" {
-  tab = open_tab("/")
+  tab = open_quietly()
   expect tab.texts(css(".tally")) == ["0 of 36 stars"]
   throw_with_spin(tab, -35)
   (profile, best) = (tab.attribute(css(".profile"), "d"), tab.attribute(css(".cutout"), "d"))
@@ -21,7 +21,7 @@ test "the album keeps the best throw, and a reload goes on to the first unmatche
 }
 
 test "a star opens the way to the next profile, which starts afresh" {
-  tab = open_tab("/")
+  tab = open_quietly()
   throw_with_spin(tab, -32)
   expect not tab.is_visible("Next profile")
   throw_with_spin(tab, -36)
@@ -31,7 +31,7 @@ test "a star opens the way to the next profile, which starts afresh" {
 }
 
 test "leaving in the middle of a throw scores it against the profile that it was meant for" {
-  tab = open_tab("/")
+  tab = open_quietly()
   tab.type("Spin", "-36")
   tab.click("Throw")
   wait(each(200ms, 1300ms, 3s))
@@ -42,7 +42,7 @@ test "leaving in the middle of a throw scores it against the profile that it was
 }
 
 test "two tabs that throw at once both get into the album" {
-  (first, second) = (open_tab("/"), open_tab("/"))
+  (first, second) = (open_quietly(), open_quietly())
   choose(second, "The Last Drop")
   first.type("Spin", "-36")
   second.type("Spin", "53")
@@ -54,7 +54,7 @@ test "two tabs that throw at once both get into the album" {
 }
 
 test "an album that can't be read is started again" {
-  tab = open_tab("/")
+  tab = open_quietly()
   tab.store(:local, "album", `{"bests": {"The High Kick": {"throw": {}, "score": 900}}}`)
   tab.reload()
   expect tab.texts(css(".tally")) == ["0 of 36 stars"]
@@ -63,7 +63,7 @@ test "an album that can't be read is started again" {
 }
 
 test "a stranger can be matched, stays out of the album, and is followed by another" {
-  tab = open_tab("/")
+  tab = open_quietly()
   tab.click("Album")
   tab.click("Invite a stranger")
   first = tab.texts(css(".caption"))
