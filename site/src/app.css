@@ -34,7 +34,7 @@ h1 { margin: 0 auto 0 0; color: var(--brass); font-size: 1.5rem; font-style: ita
   display: grid;
   grid-template-columns: 900fr 380fr;
   align-items: start;
-  max-width: clamp(50rem, (100dvh - 20.5rem) * 2.56, 100rem);
+  max-width: clamp(50rem, (100dvh - 20.75rem) * 2.56, 100rem);
   margin-inline: auto;
 }
 

@@ -1,4 +1,5 @@
-import test_tabs { becomes_true, css, open_tab, wait }
+import test_tabs { BrowserTab, becomes_true, css, open_tab, wait }
+import ./playing { choose, copy_the_cutter, open_quietly }
 
 with test_tabs
 
@@ -74,4 +75,28 @@ test "on a phone, throwing brings the room back into sight" {
   expect tab.bounding_box(css(".room")).y < 0.0
   tab.click("Throw")
   expect becomes_true(1s, () => tab.bounding_box(css(".room")).y > -1.0)
+}
+
+test "a perfect cutout lands exactly on the profile, whatever its size" {
+  tab = open_quietly()
+  choose(tab, each("The Llama", "The Garden Gnome"))
+  copy_the_cutter(tab)
+  tab.click("Throw")
+  tab.click("Skip ahead")
+  expect is_in_same_place(tab, ".cutout", ".profile")
+}
+
+test "a cutout sets off from the hole that it leaves in the screen" {
+  tab = open_quietly()
+  tab.resize(1280, 800)
+  tab.type("Height", "150")
+  tab.click("Throw")
+  expect becomes_true(6s, () => tab.count(css(".hole")) == 1)
+  expect is_in_same_place(tab, ".cutout", ".hole")
+}
+
+// A cutout has a thin border, so it's allowed three pixels.
+fn is_in_same_place(tab: BrowserTab, first: Str, second: Str) -> Bool {
+  (a, b) = (tab.bounding_box(css(first)), tab.bounding_box(css(second)))
+  [a.x - b.x, a.y - b.y, a.width - b.width, a.height - b.height].all(gap => gap.abs() < 3.0)
 }

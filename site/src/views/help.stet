@@ -35,6 +35,6 @@ pub view Help(on.close) {
       "Stars come at {star_scores[0]}%, {star_scores[1]}% and {star_scores[2]}%. "
       "Any pose with the right shadow will do, and hints and extra throws cost nothing."
     </p>
-    <shortcuts.Sheet commands={@commands}/>
+    <shortcuts.Sheet class="keys" commands={@commands}/>
   </Panel>
 }

@@ -2,9 +2,9 @@
   width: 38rem;
   max-width: calc(100vw - 1.5rem);
   border: 1px solid #8b7444;
-  background: url(/wallpaper.svg), #1a332f;
+  background: #1a332f;
   color: var(--paper);
 }
 
-.panel.broad { width: 66rem }
+.panel.broad { width: 66rem; background-image: url(/wallpaper.svg) }
 header { display: flex; align-items: center; justify-content: space-between }

@@ -1,7 +1,7 @@
 import icons { Icon }
 import widgets/dialog
 
-// A dialog that's papered like the parlor.
+// A dialog in the parlor's colors.
 pub view Panel(title: Str, is_wide: Bool = false, children: view(), on.close) {
   <dialog.Dialog class="panel" class.broad={is_wide} aria-label={title} on.close={on.close()}>
     <header>

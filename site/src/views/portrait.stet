@@ -7,12 +7,13 @@ import ../rules/parts { circle }
 import ../rules/silhouettes { Percent }
 import ../rules/targets { Cutout }
 
-const enlargement = 1.4
+live outline = game.sitting.target.outline
+live extent = @outline.loops.flat_map(points => points.map(at => at.length())).max() else 1.0
+
+// A small profile is shown larger, and the cutouts that are laid on it grow by just as much.
+live enlargement = (0.9 / @extent).clamp(1.4, 1.9)
 
 pub view Portrait() {
-  live outline = game.sitting.target.outline
-  live profile = paths.polygons(@outline.loops)
-
   <svg
     class="portrait"
     viewBox="-190 -210 380 440"
@@ -20,7 +21,9 @@ pub view Portrait() {
     aria-label="The profile to match: {game.commission.title}"
   >
     <Frame/>
-    <g transform="scale({enlargement})"><path class="profile" d={@profile}/></g>
+    <g transform="scale({@enlargement})">
+      <path class="profile" d={paths.polygons(@outline.loops)}/>
+    </g>
     <rect class="plaque" x="-105" y="163" width="210" height="32" rx="4"/>
     <text class="caption" y="185">{game.commission.title}</text>
     if game.laid is some(cutout) {
@@ -36,7 +39,7 @@ pub view Portrait() {
 // so the style sheet covers that part of the journey.
 view Overlay(cutout: Cutout, progress: F64) {
   live away = (1.0 + (progress * pi).cos()) / 2.0
-  live size = enlargement + (1.0 - enlargement) * @away
+  live size = @enlargement + (1.0 - @enlargement) * @away
 
   <g class="carried" style.--away={@away}>
     <path
