@@ -32,6 +32,25 @@ test "scissors cut the shadow out, and it's scored once it lies on the profile" 
   expect tab.texts(css(".seal text")) == ["34%"]
 }
 
+test "a throw waits while its tab is hidden, and still gives one cutout" {
+  tab = open_quietly()
+  tab.click("Throw")
+  wait(200ms)
+  tab.hide()
+  wait(1m)
+  tab.show()
+  wait(200ms)
+  expect tab.is_visible("Up it goes…")
+  wait(10s)
+  expect tab.count(css(".cuttings li")) == 1
+}
+
+test "clicking about at random breaks nothing" {
+  set_time_limit(120s)
+  tab = open_quietly()
+  always(() => tab.count(css(".cutout")) <= 1, () => tab.run_random_steps(60))
+}
+
 test "the sound stays off once it's turned off" {
   tab = open_tab("/")
   expect tab.attribute("Sound", "aria-pressed") == "true"

@@ -87,6 +87,12 @@ pub fn Sitting.new(take target: Target) -> Sitting { Sitting { target: Frozen.of
 
 pub fn Sitting.phase(self) -> Phase { @toss?.phase else :finished }
 
+// A throw through the beam is owed its cutout, whether it's watched or skipped. A miss isn't.
+spec fn Sitting.cutouts_owed(self) -> Int {
+  is_one_coming = @phase() != :finished and @toss?.flight.throw.passage() == :through
+  @cutouts.size + if is_one_coming { 1 } else { 0 }
+}
+
 // A throw is refused until the one before it has finished.
 pub fn Sitting.launch(edit self, throw: Throw) -> Bool {
   claim result == (old @phase() == :finished)
@@ -106,6 +112,9 @@ pub fn Sitting.launch(edit self, throw: Throw) -> Bool {
 
 // Lets time pass. Even a long gap ends only one phase, so a slow screen can't miss the flash.
 pub fn Sitting.advance(edit self, seconds: F64) {
+  claim Int(@phase()) >= Int(old @phase()) and @throw_count == old @throw_count
+  claim @cutouts_owed() == old @cutouts_owed()
+
   var is_phase_over = false
   if edit @toss is some(toss) {
     toss.seconds += seconds
@@ -118,8 +127,13 @@ pub fn Sitting.advance(edit self, seconds: F64) {
 // Skips to the result of the throw that's under way, if there is one.
 pub fn Sitting.finish(edit self) {
   claim @phase() == :finished and @throw_count == old @throw_count
+  claim @cutouts.size == old @cutouts_owed()
 
-  while @phase() != :finished { @end_phase() }
+  while @phase() != :finished {
+    invariant @cutouts_owed() == old @cutouts_owed()
+
+    @end_phase()
+  }
 }
 
 fn Sitting.end_phase(edit self) {

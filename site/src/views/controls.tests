@@ -108,3 +108,15 @@ test "the ribbon winds the way that the object will turn, and as far" {
   ribbon = tab.attribute(css(".ribbon.far"), "d") else ""
   expect ribbon.starts_with("M0 -72L") and ribbon.ends_with("L70.5 0")
 }
+
+test "a drag that a throw interrupts doesn't stay stuck to the pointer" {
+  tab = open_quietly()
+  tab.point_at(css(".stage"), 0, 0)
+  tab.pointer_down()
+  tab.press("t")
+  tab.point_at(css("h1"), 5, 5)
+  tab.pointer_up()
+  tab.press("t")
+  tab.point_at(css(".stage"), -60, -120)
+  expect tab.value("Height") == "110" and tab.value("Reach") == "560"
+}
