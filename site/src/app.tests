@@ -102,20 +102,27 @@ test "a perfect cutout lands exactly on the profile, whatever its size" {
   copy_the_cutter(tab)
   tab.click("Throw")
   tab.click("Skip ahead")
-  expect is_in_same_place(tab, ".cutout", ".profile")
+  expect is_same_place(place_of(tab, ".cutout"), place_of(tab, ".profile"))
 }
 
-test "a cutout sets off from the hole that it leaves in the screen" {
+test "a cutout is cut where the shadow froze, and sets off from the hole that it leaves" {
   tab = open_quietly()
   tab.resize(1280, 800)
   tab.type("Height", "150")
   tab.click("Throw")
-  expect becomes_true(6s, () => tab.count(css(".hole")) == 1)
-  expect is_in_same_place(tab, ".cutout", ".hole")
+  wait(2s)
+  shadow = place_of(tab, ".shadow.frozen")
+  expect becomes_true(4s, () => tab.count(css(".hole")) == 1)
+  expect is_same_place(place_of(tab, ".hole"), shadow)
+  expect is_same_place(place_of(tab, ".cutout"), place_of(tab, ".hole"))
+}
+
+fn place_of(tab: BrowserTab, selector: Str) -> [F64; 4] {
+  box = tab.bounding_box(css(selector))
+  [box.x, box.y, box.width, box.height]
 }
 
 // A cutout has a thin border, so it's allowed three pixels.
-fn is_in_same_place(tab: BrowserTab, first: Str, second: Str) -> Bool {
-  (a, b) = (tab.bounding_box(css(first)), tab.bounding_box(css(second)))
-  [a.x - b.x, a.y - b.y, a.width - b.width, a.height - b.height].all(gap => gap.abs() < 3.0)
+fn is_same_place(a: [F64; 4], b: [F64; 4]) -> Bool {
+  [0, 1, 2, 3].all(i => (a[i] - b[i]).abs() < 3.0)
 }

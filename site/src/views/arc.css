@@ -1,5 +1,5 @@
 .gate { fill: none; stroke: #7a5620; stroke-width: 1.5; opacity: 0.45 }
-.ghost { opacity: 0.4 }
+.ghost-pose { opacity: 0.4 }
 .dot { fill: var(--paper); stroke: #5c4318 }
 .miss .dot { fill: #ff7a5c }
 .crossing { fill: #7a5620 }

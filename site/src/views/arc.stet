@@ -18,7 +18,7 @@ pub view Arc(on.grab) {
   <g class="sketch" class.miss={@throw.passage() != :through}>
     <path class="gate" d="M-8 {-@gate}h16m-8 0V{@gate}m-8 0h16"/>
     for i, share in ghost_shares key i {
-      <g class="ghost">
+      <g class="ghost-pose">
         <LifeSize model={game.model} pose={game.plan.pose(@throw.seconds_to_beam() * share)}/>
       </g>
     }

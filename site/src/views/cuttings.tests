@@ -18,7 +18,10 @@ test "picking up a cutout brings back its throw and its score, until the next th
   tab.click("Go back to cutout 1, 89%")
   expect tab.value("Spin") == "-35" and tab.texts(css(".score")) == ["89% overlap"]
   expect tab.attribute(css(".cutout"), "d") == tab.attribute(css("li:last-child .red"), "d")
+  expect tab.is_visible("A fine likeness! Next star at 95%.")
+  expect tab.texts(css("[aria-current=true] span")) == ["89%"]
   throw_with_spin(tab, -36)
+  expect tab.texts(css("[aria-current=true] span")) == ["100%"]
   expect tab.texts(css(".score")) == ["100% overlap"]
 }
 
