@@ -19,6 +19,7 @@
 }
 
 body, .parlor {
+  min-height: 100dvh;
   background: var(--night);
   color: var(--paper);
 }

@@ -68,6 +68,7 @@ fn skip_ahead() {
   keep_best()
 }
 
+// This does nothing until a cutout is lying on the profile. Strangers stay out of the album.
 fn keep_best() {
   cutout = @laid else return
   if not book.has(@commission) { return }

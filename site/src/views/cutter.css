@@ -10,6 +10,10 @@ p { margin: 0; line-height: 1.3 }
 .row { --gap: 0.4rem }
 button { padding-inline: 0.6rem }
 
+@media (max-width: 70rem) {
+  .cutter { align-self: start }
+}
+
 @media (max-width: 44rem) {
   .cutter { order: -1; gap: 0.2rem; padding: 0.6rem 0.75rem; border-bottom: 1px solid var(--seam) }
   .verdict { min-height: 3.4rem }

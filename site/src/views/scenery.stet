@@ -43,7 +43,7 @@ pub view Cushions() {
   </g>
 }
 
-// An open hand in a white glove, with its palm under the origin.
+// An open hand in a white glove, whose palm the style sheet moves to the origin.
 pub view Hand(has_let_go: Bool) {
   <g class="hand" class.flung={has_let_go}>
     <path class="sleeve" d="M-58 68L-46 98L-250 228L-280 170z"/>
