@@ -58,7 +58,8 @@ pub fn Toss.pose(self) -> Pose { @flight.pose(@flight_seconds()) }
 pub type Sitting {
   pub readonly target: Frozen<Target>,
   pub readonly toss: Toss? = none,
-  pub readonly throw_count: Int = 0,
+  // Every throw that the player has made, oldest first.
+  pub readonly throws: List<Throw> = [],
   // The number of the throw that set off each flash, counting from 1.
   pub readonly flashes: List<Int> = [],
   // The cutout from each of those flashes, once it has been laid over the target.
@@ -67,23 +68,38 @@ pub type Sitting {
   pub readonly pending: Cutout? = none,
 }
   // Every flash belongs to a throw, and no throw has two.
-  claim every number in @flashes { 1 <= number <= @throw_count }
+  claim every number in @flashes { 1 <= number <= @throws.size }
   claim every later in 0..@flashes.size {
     every earlier in 0..later { @flashes[earlier] < @flashes[later] }
+  }
+  // A throw through the beam has had its flash, unless it's still on its way there.
+  claim every i, throw in @throws {
+    is_flying = i + 1 == @throws.size and @toss?.phase == :flying
+    if throw.passage() == :through and not is_flying { @flashes.has(i + 1) }
   }
   // Each flash gives exactly one cutout, though the latest may still be on its way.
   claim @flashes.size == @cutouts.size + if @pending is none { 0 } else { 1 }
   claim (@pending is none) == ((@toss?.phase else :finished) is :flying | :finished)
+  // That cutout comes from the throw that set off the flash.
+  claim every i, cutout in @cutouts { cutout.throw == @throws[@flashes[i] - 1] }
+  claim @pending is none or @flashes.last() == @throws.size
   // Every cutout is the one that its throw gives, with the score that goes with it.
   claim every cutout in @cutouts { identical(@target.cutout(cutout.throw), some(cutout)) }
   claim if @pending is some(cutout) {
     @toss?.flight.throw == cutout.throw and identical(@target.cutout(cutout.throw), @pending)
   }
-  // A throw that's still flying hasn't had its flash.
-  claim @throw_count >= 0
-  claim if @toss?.phase == :flying { @throw_count >= 1 and not @flashes.has(@throw_count) }
+  // The throw that's playing out is the latest, and if it's still flying it hasn't had its flash.
+  claim @toss?.flight.throw == @throws.last()
+  claim if @toss?.phase == :flying { not @flashes.has(@throws.size) }
+  // The target is never swapped, and only a launch changes the list of throws.
+  claim every method { identical(@target, old @target) }
+  claim every method except [launch] { @throws == old @throws }
 
-pub fn Sitting.new(take target: Target) -> Sitting { Sitting { target: Frozen.of(target) } }
+pub fn Sitting.new(take target: Target) -> Sitting {
+  claim identical(result.target, Frozen.of(target)) and result.throws.is_empty()
+
+  Sitting { target: Frozen.of(target) }
+}
 
 pub fn Sitting.phase(self) -> Phase { @toss?.phase else :finished }
 
@@ -97,7 +113,7 @@ spec fn Sitting.cutouts_owed(self) -> Int {
 pub fn Sitting.launch(edit self, throw: Throw) -> Bool {
   claim result == (old @phase() == :finished)
   claim if result {
-    @throw_count == old @throw_count + 1 and @phase() == :flying and @toss?.flight.throw == throw
+    @throws == old @throws + [throw] and @phase() == :flying and @toss?.flight.throw == throw
   } else {
     identical(self, old self)
   }
@@ -106,13 +122,13 @@ pub fn Sitting.launch(edit self, throw: Throw) -> Bool {
 
   if @phase() != :finished { return false }
   @toss = Toss { flight: Flight(@target.object.body(), throw) }
-  @throw_count += 1
+  @throws.push(throw)
   true
 }
 
 // Lets time pass. Even a long gap ends only one phase, so a slow screen can't miss the flash.
 pub fn Sitting.advance(edit self, seconds: F64) {
-  claim Int(@phase()) >= Int(old @phase()) and @throw_count == old @throw_count
+  claim Int(@phase()) >= Int(old @phase())
   claim @cutouts_owed() == old @cutouts_owed()
 
   var is_phase_over = false
@@ -126,7 +142,7 @@ pub fn Sitting.advance(edit self, seconds: F64) {
 
 // Skips to the result of the throw that's under way, if there is one.
 pub fn Sitting.finish(edit self) {
-  claim @phase() == :finished and @throw_count == old @throw_count
+  claim @phase() == :finished
   claim @cutouts.size == old @cutouts_owed()
 
   while @phase() != :finished {
@@ -137,12 +153,10 @@ pub fn Sitting.finish(edit self) {
 }
 
 fn Sitting.end_phase(edit self) {
-  claim @throw_count == old @throw_count
-
   toss = @toss else return
   next = toss.next_phase()
   if next == :flashing {
-    @flashes.push(@throw_count)
+    @flashes.push(@throws.size)
     @pending = @target.cutout(toss.flight.throw)
   }
 

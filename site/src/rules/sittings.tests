@@ -48,3 +48,15 @@ test "a second throw is refused until the first is over, and skipping loses noth
   expect sitting.flashes == [1] and sitting.cutouts.map(cutout => cutout.score) == [100]
   expect sitting.launch(Throw {})
 }
+
+test "the cutouts are the player's own throws, in order, less those that missed" {
+  (first, miss, last) = (Throw { spin: -10 }, Throw { height: 260 }, Throw { tilt: 30 })
+  var sitting = new_sitting()
+  for throw in [first, miss, last] {
+    expect sitting.launch(throw)
+    sitting.finish()
+  }
+
+  expect sitting.flashes == [1, 3]
+  expect sitting.cutouts.map(cutout => cutout.throw) == [first, last]
+}
