@@ -1,6 +1,9 @@
 // A sitting is all the throws that are made at one target. Each goes through its phases just once.
 import ./flights { Flight }
 import ./geometry { Pose }
+import ./outlines { Outline }
+import ./shadows
+import ./silhouettes { likeness }
 import ./targets { Cutout, Target }
 import ./throws { Throw }
 
@@ -53,7 +56,18 @@ fn Toss.flight_seconds(self) -> F64 {
   }
 }
 
-pub fn Toss.pose(self) -> Pose { @flight.pose(@flight_seconds()) }
+pub fn Toss.pose(self) -> Pose {
+  claim if @phase == :flashing { identical(result, @flight.pose_at_beam()) }
+
+  @flight.pose(@flight_seconds())
+}
+
+// The shadow follows the object until the flash, which fixes it to the paper.
+pub fn Toss.shadow_pose(self) -> Pose {
+  claim if @phase is :flying | :flashing { identical(result, @pose()) }
+
+  if @phase == :flying { @pose() } else { @flight.pose_at_beam() }
+}
 
 pub type Sitting {
   pub readonly target: Frozen<Target>,
@@ -91,6 +105,10 @@ pub type Sitting {
   // The throw that's playing out is the latest, and if it's still flying it hasn't had its flash.
   claim @toss?.flight.throw == @throws.last()
   claim if @toss?.phase == :flying { not @flashes.has(@throws.size) }
+  // What flies is the target's own object.
+  claim if @toss is some(toss) {
+    identical(toss.flight, Flight(@target.object.body(), toss.flight.throw))
+  }
   // The target is never swapped, and only a launch changes the list of throws.
   claim every method { identical(@target, old @target) }
   claim every method except [launch] { @throws == old @throws }
@@ -162,4 +180,14 @@ fn Sitting.end_phase(edit self) {
 
   if next == :finished and @pending.take() is some(cutout) { @cutouts.push(cutout) }
   @toss = Toss { flight: toss.flight, phase: next }
+}
+
+// From the flash on, the shadow on the screen is the one that's cut out and scored.
+pub proof fn frozen_shadow_is_cut_out(sitting: Sitting) {
+  claim if sitting.toss is some(toss) and sitting.pending is some(cutout) {
+    shadow = shadows.cast(sitting.target.object.body(), toss.shadow_pose())
+    identical(cutout.outline, Outline.around(shadow.silhouette()))
+      and identical(cutout.place, shadow.balance_point())
+      and cutout.score == likeness(shadow.silhouette(), sitting.target.silhouette)
+  }
 }

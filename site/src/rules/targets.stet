@@ -43,6 +43,7 @@ pub fn Target.cutout(self, throw: Throw) -> Cutout? {
     cutout.throw == throw
       and cutout.score == likeness(shape, @silhouette)
       and identical(cutout.outline, Outline.around(shape))
+      and identical(cutout.place, flash(@object, throw).balance_point())
   }
 
   if throw.passage() != :through { return none }

@@ -37,10 +37,9 @@ pub view Screen() {
   </g>
 }
 
-// The shadow follows the object until the flash, which fixes it to the paper.
 view CastShadow(toss: Toss) {
   live is_frozen = toss.phase != :flying
-  live pose = if @is_frozen { toss.flight.pose_at_beam() } else { toss.pose() }
+  live pose = toss.shadow_pose()
   live path = paths.polygons(shadows.cast(game.model.body, @pose).patches)
 
   <path class="shadow" class.frozen={@is_frozen} clip-path="url(#lit)" d={@path}/>
