@@ -12,6 +12,9 @@ import ./views/help { Help }
 import ./views/portrait { Portrait }
 import ./views/stage { Stage }
 
+// Only these two write to the browser's storage, so nothing else can wipe the album.
+claim never uses Storage.set except [game.keep_best, sound.toggle]
+
 var shows_album = false
 var shows_help = false
 var listener = shortcuts.Listener()

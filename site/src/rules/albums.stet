@@ -10,9 +10,18 @@ pub Best is Json
 
 // The keys are the commissions' titles.
 pub type Album { bests: Map<Text, Best> = Map() }
+  // No score that has been earned is ever lost or lowered.
+  claim every method {
+    every title, best in old @bests { @best(title) is some(kept) and kept.score >= best.score }
+  }
+
 pub Album is Json
 
-pub fn Album.new() -> Album { Album {} }
+pub fn Album.new() -> Album {
+  claim every title: Text { result.best(title) is none }
+
+  Album {}
+}
 
 pub fn Album.best(self, title: Str) -> Best? { @bests.get(title) }
 
@@ -20,8 +29,8 @@ pub fn Album.keep(edit self, title: Str, latest: Best) {
   claim @best(title)
     == if old @best(title) is some(best) and best.score >= latest.score { best } else { latest }
 
-  // No score that has been earned is ever lost or lowered.
-  claim every other, best in old @bests { @best(other) is some(kept) and kept.score >= best.score }
+  // Every other profile stays as it was, even one that hasn't been tried.
+  claim every other: Text { other == title or @best(other) == (old self).best(other) }
 
   if @best(title) is some(best) and best.score >= latest.score { return }
   @bests[title] = latest
@@ -33,6 +42,11 @@ pub fn Album.total_stars(self) -> Int { book.sum(commission => @stars_for(commis
 
 // The first commission without a star, looking from one place in the book and round again.
 pub fn Album.next_unmatched(self, from: Size) -> Size? {
+  claim match result {
+    some(place) => place < book.size and @stars_for(book[place].title) == 0
+    none => every commission in book { @stars_for(commission.title) > 0 }
+  }
+
   for step in 0..book.size {
     place = (from % book.size + step) % book.size
     if @stars_for(book[place].title) == 0 { return place }

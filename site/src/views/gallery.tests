@@ -75,3 +75,51 @@ test "a stranger can be matched, stays out of the album, and is followed by anot
   tab.click("Next profile")
   expect tab.has_text(css(".caption"), "Stranger No.") and tab.texts(css(".caption")) != first
 }
+
+test "the album saves the throw that was made, wherever the dials are by then, and no miss" {
+  tab = open_quietly()
+  tab.type("Height", "260")
+  throw_with_spin(tab, -35)
+  expect tab.stored(:local, "album") is none
+  tab.type("Height", "110")
+  tab.click("Throw")
+  tab.type("Spin", "80")
+  if each(true, false) { tab.click("Skip ahead") } else { wait(5s) }
+  throw = `{"height":110,"reach":560,"swing":0,"tilt":0,"spin":-35}`
+  expect tab.stored(:local, "album")
+    == `{"bests":{"The High Kick":{"throw":` + throw + `,"score":89}}}`
+}
+
+test "a tab that slept through another's saves doesn't write over them" {
+  tab = open_quietly()
+  best = `{"throw": {}, "score": 100}`
+  album = `{"bests": {"` + each("The High Kick", "The Llama") + `": ` + best + "}}"
+  tab.store(:local, "album", album, is_heard: false)
+  throw_with_spin(tab, 20)
+  tab.reload()
+  expect tab.texts(css(".tally")) == ["3 of 36 stars"]
+}
+
+test "with no room to save, a throw is still scored, and the album keeps what it had" {
+  tab = open_quietly()
+  throw_with_spin(tab, -35)
+  tab.set_storage_full(true)
+  throw_with_spin(tab, -36)
+  expect tab.texts(css(".score")) == ["100% overlap"]
+  tab.reload()
+  expect tab.texts(css(".tally")) == ["2 of 36 stars"]
+}
+
+test "the next profile is the next one in the book without a star, with its hints unspent" {
+  tab = open_quietly()
+  for title in ["The Bugler", "The Llama"] {
+    choose(tab, title)
+    copy_the_cutter(tab)
+    tab.click("Throw")
+    tab.click("Skip ahead")
+  }
+
+  tab.click("Next profile")
+  expect tab.texts(css(".caption")) == ["The Stingray"]
+  expect tab.is_visible("Show me the pose") and tab.count(css(".cutters-pose")) == 0
+}
