@@ -60,3 +60,20 @@ test "the cutouts are the player's own throws, in order, less those that missed"
   expect sitting.flashes == [1, 3]
   expect sitting.cutouts.map(cutout => cutout.throw) == [first, last]
 }
+
+test "any watched throw moves only forward, never jumps, and is over in eight seconds" (
+  throw: Throw,
+) {
+  set_time_limit(120s)
+  var sitting = new_sitting(), at = throws.hand
+  expect sitting.launch(throw)
+  for _ in 0..800 {
+    sitting.advance(0.01)
+    next = (sitting.toss else panic("it was thrown")).pose().at.xy()
+    expect next.x >= at.x and (next - at).length() < 0.2
+    at = next
+  }
+
+  expect sitting.phase() == :finished
+  expect (at - throw.position(throw.seconds_to_land())).length() < 1e-9
+}
