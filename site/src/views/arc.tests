@@ -1,5 +1,6 @@
 import test_tabs { css }
 import ../playing { open_quietly }
+import ../watching { each_scene, is_same_moment }
 
 with test_tabs
 
@@ -26,4 +27,11 @@ test "the ghosts stand a third and two thirds of the way to the beam" {
     ghost = tab.bounding_box(css(".ghost-pose:nth-of-type({third})"))
     expect ((ghost.x - start) / distance).is_near(F64(third) / 3.0, 0.03)
   }
+}
+
+test "each ghost is turned as the object will be when it gets there" {
+  scene = each_scene()
+  at_beam = scene.flight.throw.seconds_to_beam()
+  expect is_same_moment(scene.moment_of_solid(".ghost-pose:nth-of-type(1)"), at_beam * 0.33)
+  expect is_same_moment(scene.moment_of_solid(".ghost-pose:nth-of-type(2)"), at_beam * 0.66)
 }
