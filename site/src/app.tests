@@ -76,6 +76,17 @@ test "the keys do what the help says" {
   expect tab.is_visible("Invite a stranger")
 }
 
+test "a held key throws once, and takes one hint" {
+  tab = open_quietly()
+  for key in ["h", "t"] {
+    tab.key_down(key)
+    tab.key_repeat(key)
+    tab.key_up(key)
+  }
+
+  expect tab.is_visible("Copy the arc and axis") and tab.is_visible("Up it goes…")
+}
+
 test "the page fits a phone, a tablet and a laptop" {
   tab = open_tab("/")
   tab.resize(each(340, 390, 720, 900, 1130, 1280), 800)

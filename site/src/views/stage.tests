@@ -1,4 +1,5 @@
-import test_tabs { css, wait }
+import test_tabs { BrowserTab, css, wait }
+import ../playing { open_quietly }
 import ../rules/throws { Throw }
 import ../watching { Scene, each_scene, is_same_moment }
 
@@ -39,4 +40,67 @@ test "an object that misses the beam doesn't stop until it has landed" {
   }
 
   expect is_same_moment(moments.first(), 0.0) and is_same_moment(moments.last(), landed)
+}
+
+// Everything that a player would take for a flash or a cutout.
+table Sign | selector: Str {
+  halo     | ".flash"
+  glare    | ".glare.flashing"
+  lantern  | "g.flashing"
+  scissors | ".scissors"
+  cutout   | ".cutout"
+}
+
+const one_throw: List<Text> = ["", "halo glare lantern", "", "scissors", "cutout"]
+
+fn signs(tab: BrowserTab) -> Text {
+  Sign.all.flat_map(sign => List<Text>.filled(tab.count(css(sign.selector)), sign.name)).join(" ")
+}
+
+// What shows now, and after each change in the frames that follow.
+fn watch_signs(tab: BrowserTab, frames: Int) -> List<Text> {
+  var seen: List<Text> = [signs(tab)]
+  for _ in 0..frames {
+    wait(100ms)
+    now = signs(tab)
+    if seen.last() != now { seen.push(now) }
+  }
+
+  seen
+}
+
+test "the player sees one flash and then one cutout for each throw, and nothing more" {
+  set_time_limit(120s)
+  tab = open_quietly()
+  tab.set_frame_rate(10)
+  expect watch_signs(tab, 5) == [""]
+  for count in 1..=2 {
+    tab.click("Throw")
+    expect watch_signs(tab, 60) == one_throw
+    expect tab.count(css(".cuttings li")) == count
+  }
+
+  tab.click("Go back to cutout 1, 34%")
+  expect watch_signs(tab, 10) == ["cutout"]
+}
+
+test "skipping ahead, from any phase, goes straight to the one cutout" {
+  set_time_limit(120s)
+  tab = open_quietly()
+  tab.set_frame_rate(10)
+  for i, frames in [5, 14, 20, 30, 40] {
+    tab.click("Throw")
+    expect watch_signs(tab, frames) == one_throw[..=i]
+    tab.click("Skip ahead")
+    expect watch_signs(tab, 20) == ["cutout"] and tab.count(css(".cuttings li")) == i + 1
+  }
+}
+
+test "nothing lights up for a miss" {
+  set_time_limit(120s)
+  tab = open_quietly()
+  tab.set_frame_rate(10)
+  tab.type("Height", "211")
+  tab.click("Throw")
+  expect watch_signs(tab, 50) == [""] and tab.is_visible("No flash")
 }
