@@ -40,6 +40,13 @@ pub live laid_place = if @picked is none and not @is_throwing and @last_passage 
 
 pub live laid = @laid_place.map(place => @cutouts[place])
 
+// The stage draws the commission's object and the album uses its title, but the sitting scores.
+tested claim @sitting.target.object == @commission.object
+tested claim @sitting.target.throw == @commission.throw
+
+// An old cutout never lies on the profile while a new one is on its way.
+tested claim if @is_throwing { @picked is none }
+
 pub fn set_dial(dial: Dial, value: Int) { dial.set(edit @aim, value) }
 
 pub fn nudge(dial: Dial, step: Int) { set_dial(dial, dial.reading(@aim) + step) }

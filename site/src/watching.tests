@@ -64,7 +64,9 @@ fn Scene.moment_of(self, drawn: [Point]) -> F64? {
   if is_match { early } else { none }
 }
 
-pub fn is_same_moment(a: F64?, b: F64) -> Bool { a is some(seconds) and (seconds - b).abs() < 0.001 }
+pub fn is_same_moment(a: F64?, b: F64) -> Bool {
+  a is some(seconds) and (seconds - b).abs() < 0.001
+}
 
 // The lamp is 5 m from the throw and 6.5 m from the screen, where a meter is 120 pixels.
 fn Scene.corners(self, seconds: F64) -> List<Point> {

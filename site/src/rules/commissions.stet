@@ -84,11 +84,15 @@ pub const book: List<Commission> = [
 ]
 
 pub fn Commission.target(self) -> Target {
+  claim result.object == @object and result.throw == @throw
+
   Target.record(@object, @throw) else panic("a commission's throw crosses the beam")
 }
 
 // A profile that isn't in the book. The cutter throws at random until one is worth keeping.
 pub fn stranger(number: u32) -> Commission {
+  claim result.throw.passage() == :through
+
   var dice = random.new(number)
   object = Object.all[dice.below(Object.all.size)]
   loop {

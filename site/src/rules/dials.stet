@@ -40,6 +40,12 @@ pub fn Dial.set(self, edit throw: Throw, wanted: Int) {
   }
 }
 
+// No part of a throw is hidden from the dials, so copying their readings copies the throw.
+pub proof fn dials_show_the_whole_throw(players: Throw, cutters: Throw) {
+  require every dial: Dial { dial.reading(players) == dial.reading(cutters) }
+  claim players == cutters
+}
+
 pub fn Dial.describe(self, value: Int) -> Text {
   match self {
     :height | :reach => "{value} cm"

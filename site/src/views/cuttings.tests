@@ -34,3 +34,22 @@ test "cutouts don't follow the player to another profile" {
   choose(tab, "The Llama")
   expect tab.count(css(".cuttings li, .cutout")) == 0
 }
+
+test "no cutout can be picked up in the middle of a throw" {
+  tab = open_quietly()
+  throw_with_spin(tab, 20)
+  expect tab.is_enabled("Go back to cutout 1, 34%")
+  tab.click("Throw")
+  expect tab.is_disabled("Go back to cutout 1, 34%")
+}
+
+test "the seal and each small picture go with their own cutout" {
+  tab = open_quietly()
+  for (spin, score) in [(20, "34%"), (-35, "89%"), (-32, "66%")] {
+    throw_with_spin(tab, spin)
+    expect tab.texts(css(".seal text")) == [score]
+    for (small, large) in [(".red", ".cutout"), (".black", ".profile")] {
+      expect tab.attribute(css("li:first-child {small}"), "d") == tab.attribute(css(large), "d")
+    }
+  }
+}
