@@ -1,3 +1,4 @@
+import ./commissions
 import ./objects { Object }
 import ./parts { block }
 
@@ -33,4 +34,30 @@ test "tumbling neither gains nor loses energy" (object: Object, throw: Throw) {
 
 test "with no spin, a body lands as it was held" {
   expect Flight(Object.hammer.body(), Throw { spin: 0 }).pose(9.0).turn == Rotation.identity()
+}
+
+// A slow model of a tumble, which follows Euler's equations in the body's own frame.
+fn turn_by_euler(body: Body, throw: Throw) -> Rotation {
+  inverse = body.inertia.inverse() else panic("a body has some thickness")
+  step_count = 20000
+  seconds = throw.seconds_to_beam() / F64(step_count)
+  var turn = Rotation.identity(), velocity = throw.angular_velocity()
+  for _ in 0..step_count {
+    turn = turn.times(Rotation.from_rotation_vector(velocity * seconds))
+    velocity += inverse.apply(body.inertia.apply(velocity).cross(velocity)) * seconds
+  }
+
+  turn
+}
+
+test "each of the cutter's throws reaches the beam as Euler's equations say" {
+  commission = commissions.book[each(0..commissions.book.size)]
+  body = commission.object.body()
+  actual = Flight(body, commission.throw).pose_at_beam().turn
+  expected = turn_by_euler(body, commission.throw)
+
+  // This is less than a cell of the sheet, at the body's farthest corner.
+  for way in [xyz(1, 0, 0), xyz(0, 1, 0)] {
+    expect (actual.rotate(way) - expected.rotate(way)).length() < 0.005
+  }
 }
