@@ -67,5 +67,8 @@ pub fn Throw.turns_to_beam(self) -> F64 { F64(@spin) / 60.0 * @seconds_to_beam()
 
 pub fn Throw.passage(self) -> Passage {
   level = @position(@seconds_to_beam()).y
-  if level > beam_radius { :over } else if level < -beam_radius { :under } else { :through }
+
+  // A few arcs cross exactly at the edge, and rounding mustn't cost them their flash.
+  edge = beam_radius + 1e-9
+  if level > edge { :over } else if level < -edge { :under } else { :through }
 }

@@ -19,8 +19,22 @@ test "the opening throw peaks in the middle of the beam" {
 
 expect Throw {}.passage() == :through
 expect Throw { height: 209 }.passage() == :through
+expect Throw { height: 216, reach: 480 }.passage() == :through
 expect Throw { height: 211 }.passage() == :over
 expect Throw { reach: 280 }.passage() == :under
+
+// Every claim about a flash takes `passage` on trust, so this works it out again in whole numbers.
+test "each of the legal arcs passes the beam where its parabola does" {
+  for height in 60..=260 {
+    for reach in 240..=600 {
+      // The beam is 280 cm away, and from 10 to 210 cm above the hand. The rise is times reach².
+      (rise, square) = (4 * height * 280 * (reach - 280), reach * reach)
+      passage = Throw { height, reach }.passage()
+      expect (passage == :over) == (rise > 210 * square)
+      expect (passage == :under) == (rise < 10 * square)
+    }
+  }
+}
 
 test "the axis points at the player until it's swung or tilted" {
   expect (Throw {}.axis() - xyz(0, 0, 1)).length() < 1e-9
