@@ -1,4 +1,6 @@
 import ./flights { Flight }
+import ./shadows { light_radius }
+import ./targets { flash }
 
 test "every commission is matched by its own throw, and not by the opening one" {
   commission = book[each(0..book.size)]
@@ -17,4 +19,8 @@ test "a stranger is matched by its own throw, and not by the opening one" (numbe
   target = commission.target()
   expect target.score(commission.throw) == 100
   expect target.score(Throw {}) is some(score) and score < 75
+
+  // The edge of the light takes nothing off it.
+  shadow = flash(commission.object, commission.throw)
+  expect shadow.patches.all(patch => patch.all(corner => corner.length() < light_radius))
 }

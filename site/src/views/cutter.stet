@@ -24,6 +24,16 @@ fn opinion(score: Percent) -> Str {
   }
 }
 
+test opinion {
+  44  => "Somebody else entirely."
+  45  => "A distant cousin, perhaps."
+  74  => "There’s a family resemblance."
+  75  => "A fair likeness!"
+  85  => "A fine likeness!"
+  99  => "The very image!"
+  100 => "I couldn’t tell them apart!"
+}
+
 pub view Cutter() {
   <section class="cutter" aria-label="The cutter" tabindex="-1">
     <h2>"Throw the {game.commission.object.noun}"</h2>
