@@ -17,6 +17,10 @@ fn square(x: F64, y: F64, size: F64) -> List<Point> {
 
 fn area(shadow: Shadow) -> Int { shadow.silhouette().cells.count(is_paper => is_paper) }
 
+fn moved(shadow: Shadow, shift: Point) -> Shadow {
+  Shadow { patches: shadow.patches.map(patch => patch.map(corner => corner + shift)) }
+}
+
 // A slow model of a shadow, which tries one ray of light against every face.
 fn is_shaded(body: Body, pose: Pose, spot: Point) -> Bool {
   inward = pose.inverse()
@@ -77,6 +81,11 @@ test "where a shadow falls in the light doesn't change its silhouette" {
   here = Shadow { patches: [square(0.001, 0.001, 0.3)] }
   there = Shadow { patches: [square(-0.7, 0.4, 0.3)] }
   expect likeness(here.silhouette(), there.silhouette()) == 100
+}
+
+test "a key's shadow is a perfect match for the same shadow, 3 mm higher" {
+  shadow = cast(Object.door_key.body(), posed(xyz(0, 0, 0)))
+  expect likeness(moved(shadow, xy(0, 0.003)).silhouette(), shadow.silhouette()) == 100
 }
 
 test "patches that overlap count once" {
