@@ -88,6 +88,21 @@ test "a key's shadow is a perfect match for the same shadow, 3 mm higher" {
   expect likeness(moved(shadow, xy(0, 0.003)).silhouette(), shadow.silhouette()) == 100
 }
 
+test "any shadow gives the same silhouette wherever it falls in the light" (
+  object: Object,
+  throw: Throw,
+  right: i8,
+  up: i8,
+) {
+  set_time_limit(120s)
+  body = object.body()
+  shadow = cast(body, Pose { turn: Flight(body, throw).pose_at_beam().turn, at: xyz(0, 0, 0) })
+
+  // That's 32 cm at most each way, which keeps all of it in the light.
+  shift = xy(F64(right), F64(up)) * 0.0025
+  expect likeness(moved(shadow, shift).silhouette(), shadow.silhouette()) == 100
+}
+
 test "patches that overlap count once" {
   shadow = Shadow { patches: [square(0.003, 0.003, 0.6), square(0.003, 0.003, 0.3)] }
   expect area(shadow) == 100 * 100
