@@ -5,6 +5,7 @@ import ./silhouettes { Silhouette, side }
 import ./throws { beam_radius }
 
 const screen_z = -1.5
+const strip_count = 400
 
 pub const lamp: Vector = xyz(0, 0, 5)
 pub const magnification = (lamp.z - screen_z) / lamp.z
@@ -47,10 +48,13 @@ fn half_hull(sorted: [Point]) -> List<Point> {
 
 // The point of the screen that the lit part of the shadow would balance on, if it were cut out.
 pub fn Shadow.balance_point(self) -> Point {
-  rows = (light_radius / cell_meters).to_int_clamped(0, side)
+  levels = @patches.flat_map(patch => patch.map(corner => corner.y))
+  [bottom, .., top] = levels.sorted() else panic("a shadow has corners")
+
+  // It's weighed in strips that move with it, so that it balances alike wherever it falls.
   var moment = xy(0, 0), area = 0.0
-  for row in -rows..=rows {
-    y = F64(row) * cell_meters
+  for strip in 0..strip_count {
+    y = bottom + (top - bottom) * (F64(strip) + 0.5) / F64(strip_count)
     for (left, right) in @spans(y) {
       moment += xy((left + right) / 2.0, y) * (right - left)
       area += right - left
