@@ -12,8 +12,8 @@ import ./views/help { Help }
 import ./views/portrait { Portrait }
 import ./views/stage { Stage }
 
-// Only these two write to the browser's storage, so nothing else can wipe the album.
-claim never uses Storage.set except [game.keep_best, sound.toggle]
+// A crash or another tab can undo a text that's stored, so only the sound switch stores one.
+claim never uses Storage.set except [Storage.set_file, sound.toggle]
 
 var shows_album = false
 var shows_help = false
@@ -32,6 +32,7 @@ fn press(event: KeyEvent) {
 }
 
 view Page() {
+  if not game.is_open { return }
   <div class="parlor dark" on.keydown={press(event)}>
     <Masthead/>
     <main>

@@ -1,7 +1,6 @@
 // The state of play, and the only ways to change it.
-import storage
 import ./drawing/models { Model }
-import ./rules/albums { Album, Best }
+import ./rules/albums { Attempt, Best }
 import ./rules/commissions { Commission, book, stranger }
 import ./rules/dials { Dial }
 import ./rules/flights { Flight }
@@ -9,15 +8,17 @@ import ./rules/geometry { Point }
 import ./rules/hints { Hint }
 import ./rules/sittings { Sitting }
 import ./rules/throws { Throw }
+import ./shelf
 
 // A hidden tab gets no frames, so a throw picks up where it left off.
 const longest_frame_ms = 100.0
 const stranger_count = 9999
 
-live saved = storage.slot("album", Album())
-pub live album = @saved.value
+pub live album = shelf.album
 
-pub var commission = book[@album.next_unmatched(0) else 0]
+// Play begins once the album has been read, since that decides the first commission.
+pub var is_open = false
+pub var commission = book[0]
 pub var sitting = Sitting(@commission.target())
 pub var aim = Throw {}
 pub var next_hint = Hint.pose
@@ -79,8 +80,8 @@ fn skip_ahead() {
 fn keep_best() {
   cutout = @laid else return
   if not book.has(@commission) { return }
-  (title, best) = (@commission.title, Best { throw: cutout.throw, score: cutout.score })
-  @saved.change(it => it.keep(title, best))
+  best = Best { throw: cutout.throw, score: cutout.score }
+  shelf.keep(Attempt { title: @commission.title, best })
 }
 
 // A throw that's under way still counts, toward the commission that it was made for.
@@ -103,6 +104,20 @@ pub fn take_up_next() {
   } else {
     take_up_stranger()
   }
+}
+
+task open {
+  run while not @is_open
+
+  await until not shelf.is_loading
+  take_up(book[@album.next_unmatched(0) else 0])
+  @is_open = true
+}
+
+// Storage that never answers mustn't leave the page blank.
+task open_anyway {
+  await sleep(2s)
+  @is_open = true
 }
 
 task play_out {

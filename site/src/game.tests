@@ -1,5 +1,8 @@
+import random
 import test_tabs { BrowserTab, css, wait }
-import ./playing { choose, open_quietly, throw_with_spin }
+import ./playing { open_quietly, throw_with_spin }
+import ./rules/grades { stars }
+import ./rules/silhouettes { Percent }
 
 with test_tabs
 
@@ -30,14 +33,7 @@ test "stars outlast a browser that's killed soon after they're earned" {
   expect tab.texts(css(".tally")) == ["3 of 36 stars"]
 }
 
-type Which = Int where 0 <= it <= 1
-
-// How far the spin is from the cutter's. These earn from three stars down to none.
-type Slip = Int where 0 <= it <= 5
-
 type Mishap = nothing | reload | crash | overwritten
-data Turn { tab: Which, profile: Which, slip: Slip, mishap: Mishap }
-type Evening = List<Turn> where it.size <= 8
 
 fn take_turn(tab: BrowserTab, spin: Int, mishap: Mishap) {
   texts = Map.of(tab.stored_keys(:local), key => (key, tab.stored(:local, key)))
@@ -53,16 +49,23 @@ fn take_turn(tab: BrowserTab, spin: Int, mishap: Mishap) {
   }
 }
 
-test "whatever befalls two tabs, the album has the best of all their throws" (evening: Evening) {
+test "whatever befalls two tabs, the album has the best of all their throws" {
   set_time_limit(120s)
+  var dice = random.new(each(u32(1), 2, 3))
   tabs = [open_quietly(), open_quietly()]
-  var scores = List.filled(book.size, List<Int>())
-  for turn in evening {
-    profile = book[turn.profile]
-    throw = Throw { spin: profile.throw.spin + turn.slip }
-    choose(tabs[turn.tab], profile.title)
-    take_turn(tabs[turn.tab], throw.spin, turn.mishap)
-    scores[turn.profile].push(profile.target().score(throw) else panic("it crosses the beam"))
+  var scores = List.filled(book.size, List<Percent>())
+  for _ in 0..16 {
+    tab = tabs[dice.below(2)]
+    place = book.find_where(profile => tab.texts(css(".caption")) == [profile.title])
+      else panic("it's a profile from the book")
+
+    // A spin that's this near to the cutter's earns from three stars down to none.
+    throw = Throw { ..book[place].throw, spin: book[place].throw.spin + dice.below(6) }
+    for dial in Dial.all { tab.type(dial.label, "{dial.reading(throw)}") }
+    take_turn(tab, throw.spin, Mishap.all[dice.below(Mishap.all.size)])
+    scores[place].push(book[place].target().score(throw) else panic("it crosses the beam"))
+    total = scores.sum(earned => stars(earned.max() else 0))
+    expect tabs.all(either => either.texts(css(".tally")) == ["{total} of 36 stars"])
   }
 
   standings = scores.map(earned => earned.max().map(best => "{best}%") else "Not tried")

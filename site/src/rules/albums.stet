@@ -8,6 +8,18 @@ import ./throws { Throw }
 pub data Best { throw: Throw, score: Percent }
 pub Best is Json
 
+// A throw as it's saved, by itself. The album is put together from these.
+pub data Attempt { title: Text, best: Best }
+pub Attempt is Json
+
+pub fn Attempt.key(self) -> Text { "{@best.score}/{@title}" }
+
+// However saves overlap, one can only replace an equal score for the same profile.
+pub proof fn no_save_replaces_another_score(first: Attempt, second: Attempt) {
+  claim (first.key() == second.key())
+    == (first.title == second.title and first.best.score == second.best.score)
+}
+
 // The keys are the commissions' titles.
 pub type Album { bests: Map<Text, Best> = Map() }
   // No score that has been earned is ever lost or lowered.
@@ -34,6 +46,25 @@ pub fn Album.keep(edit self, title: Str, latest: Best) {
 
   if @best(title) is some(best) and best.score >= latest.score { return }
   @bests[title] = latest
+}
+
+pub fn Album.including(self, attempts: [Attempt]) -> Album {
+  // In whatever order they come, no score is lost and none is made up.
+  claim every attempt in attempts {
+    result.best(attempt.title) is some(kept) and kept.score >= attempt.best.score
+  }
+
+  claim every title, best in @bests {
+    result.best(title) is some(kept) and kept.score >= best.score
+  }
+
+  claim every title, best in result.bests {
+    @best(title) == best or attempts.has(Attempt { title, best })
+  }
+
+  var album = self
+  for attempt in attempts { album.keep(attempt.title, attempt.best) }
+  album
 }
 
 fn Album.stars_for(self, title: Str) -> Int { stars(@best(title)?.score else 0) }

@@ -1,4 +1,4 @@
-import test_tabs { css, open_tab, wait }
+import test_tabs { css, open_tab, role, wait }
 import ../playing { open_quietly, choose, copy_the_cutter, throw_with_spin }
 
 with test_tabs
@@ -71,7 +71,7 @@ test "a stranger can be matched, stays out of the album, and is followed by anot
   tab.click("Throw")
   tab.click("Skip ahead")
   expect tab.texts(css(".score")) == ["100% overlap"]
-  expect tab.stored(:local, "album") is none
+  expect tab.stored_file("attempts/100/{first[0]}") is none
   tab.click("Next profile")
   expect tab.has_text(css(".caption"), "Stranger No.") and tab.texts(css(".caption")) != first
 }
@@ -80,14 +80,43 @@ test "the album saves the throw that was made, wherever the dials are by then, a
   tab = open_quietly()
   tab.type("Height", "260")
   throw_with_spin(tab, -35)
-  expect tab.stored(:local, "album") is none
+  tab.click("Album")
+  expect tab.texts(css(".standing")) == List<Text>.filled(12, "Not tried")
+  tab.click("Close")
   tab.type("Height", "110")
   tab.click("Throw")
   tab.type("Spin", "80")
   if each(true, false) { tab.click("Skip ahead") } else { wait(5s) }
   throw = `{"height":110,"reach":560,"swing":0,"tilt":0,"spin":-35}`
-  expect tab.stored(:local, "album")
-    == `{"bests":{"The High Kick":{"throw":` + throw + `,"score":89}}}`
+  expect tab.stored_file("attempts/89/The High Kick")?.text()
+    == `{"title":"The High Kick","best":{"throw":` + throw + `,"score":89}}`
+}
+
+test "a tie doesn't replace the throw that's saved" {
+  tab = open_quietly()
+  earlier = `{"title":"The High Kick","best":{"throw":{"spin":-37},"score":89}}`
+  tab.store_file("attempts/89/The High Kick", earlier.bytes)
+  throw_with_spin(tab, -35)
+  expect tab.stored_file("attempts/89/The High Kick")?.text().contains(`"spin":-37`) == true
+}
+
+test "a record that can't be read costs the album only that throw" {
+  tab = open_quietly()
+  for spin in [-35, -36] { throw_with_spin(tab, spin) }
+  tab.store_file("attempts/100/The High Kick", "torn".bytes)
+  tab.reload()
+  expect tab.texts(css(".tally")) == ["2 of 36 stars"]
+}
+
+test "an album from an earlier release is carried on with, and left as it was" {
+  tab = open_quietly()
+  album = `{"bests": {"The High Kick": {"throw": {"spin": -35}, "score": 89}}}`
+  tab.store(:local, "album", album)
+  tab.reload()
+  expect tab.texts(css(".caption")) == ["The Last Drop"]
+  throw_with_spin(tab, 53)
+  tab.reload()
+  expect tab.texts(css(".tally")) == ["5 of 36 stars"] and tab.stored(:local, "album") == album
 }
 
 test "a tab that slept through another's saves doesn't write over them" {
@@ -108,6 +137,17 @@ test "with no room to save, a throw is still scored, and the album keeps what it
   expect tab.texts(css(".score")) == ["100% overlap"]
   tab.reload()
   expect tab.texts(css(".tally")) == ["2 of 36 stars"]
+}
+
+test "a throw that there was no room for is saved with the next one" {
+  tab = open_quietly()
+  tab.set_storage_full(true)
+  throw_with_spin(tab, -36)
+  expect tab.has_text(role(:alert), "couldn't be saved")
+  tab.set_storage_full(false)
+  throw_with_spin(tab, each(-36, 20))
+  tab.reload()
+  expect tab.texts(css(".tally")) == ["3 of 36 stars"]
 }
 
 test "the next profile is the next one in the book without a star, with its hints unspent" {
