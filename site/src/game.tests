@@ -33,6 +33,17 @@ test "stars outlast a browser that's killed soon after they're earned" {
   expect tab.texts(css(".tally")) == ["3 of 36 stars"]
 }
 
+test "a throw counts even if the tab is closed while the scissors are at work" {
+  tab = open_quietly()
+  tab.set_frame_rate(10)
+  tab.type("Spin", "-36")
+  tab.click("Throw")
+  wait(3s)
+  expect tab.is_visible("Snip, snip, snip…")
+  tab.close()
+  expect open_quietly().texts(css(".tally")) == ["3 of 36 stars"]
+}
+
 type Mishap = nothing | reload | crash | overwritten
 
 fn take_turn(tab: BrowserTab, spin: Int, mishap: Mishap) {
