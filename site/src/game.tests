@@ -46,11 +46,14 @@ test "a throw counts even if the tab is closed while the scissors are at work" {
 
 type Mishap = nothing | reload | crash | overwritten
 
-fn take_turn(tab: BrowserTab, spin: Int, mishap: Mishap) {
+// The mishap may come in any phase of the throw, or after its end.
+fn take_turn(tab: BrowserTab, watched: Duration, mishap: Mishap) {
   texts = Map.of(tab.stored_keys(:local), key => (key, tab.stored(:local, key)))
-  throw_with_spin(tab, spin)
+  tab.set_frame_rate(10)
+  tab.click("Throw")
+  wait(watched)
   match mishap {
-    :nothing => return
+    :nothing => {}
     :reload => tab.reload()
     :crash => crash(tab)
     // Another tab writes back what it read before this throw.
@@ -58,6 +61,8 @@ fn take_turn(tab: BrowserTab, spin: Int, mishap: Mishap) {
       for key in tab.stored_keys(:local) { tab.store(:local, key, texts.get(key) else none) }
     }
   }
+
+  if tab.is_visible("Skip ahead") { tab.click("Skip ahead") }
 }
 
 test "whatever befalls two tabs, the album has the best of all their throws" {
@@ -73,7 +78,7 @@ test "whatever befalls two tabs, the album has the best of all their throws" {
     // A spin that's this near to the cutter's earns from three stars down to none.
     throw = Throw { ..book[place].throw, spin: book[place].throw.spin + dice.below(6) }
     for dial in Dial.all { tab.type(dial.label, "{dial.reading(throw)}") }
-    take_turn(tab, throw.spin, Mishap.all[dice.below(Mishap.all.size)])
+    take_turn(tab, 500ms * dice.below(12), Mishap.all[dice.below(Mishap.all.size)])
     scores[place].push(book[place].target().score(throw) else panic("it crosses the beam"))
     total = scores.sum(earned => stars(earned.max() else 0))
     expect tabs.all(either => either.texts(css(".tally")) == ["{total} of 36 stars"])
