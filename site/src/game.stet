@@ -1,6 +1,6 @@
 // The state of play, and the only ways to change it.
 import ./drawing/models { Model }
-import ./rules/albums { Attempt, Best }
+import ./rules/albums { Album, Attempt, Best }
 import ./rules/commissions { Commission, book, stranger }
 import ./rules/dials { Dial }
 import ./rules/flights { Flight }
@@ -14,7 +14,10 @@ import ./shelf
 const longest_frame_ms = 100.0
 const stranger_count = 9999
 
-pub live album = shelf.album
+// A throw is saved as it leaves the hand, so it counts even if nobody stays to watch. The album
+// doesn't give its score away before the cutter does.
+var album_at_launch = Album()
+pub live album = if @is_throwing { @album_at_launch } else { shelf.album }
 
 // Play begins once the album has been read, since that decides the first commission.
 pub var is_open = false
@@ -68,26 +71,23 @@ pub fn pick_up(place: Int) {
 
 pub fn throw_or_skip() {
   @picked = none
-  if not @sitting.launch(@aim) { skip_ahead() }
+  if @sitting.launch(@aim) {
+    @album_at_launch = shelf.album
+    save(@aim)
+  } else {
+    @sitting.finish()
+  }
 }
 
-fn skip_ahead() {
-  @sitting.finish()
-  keep_best()
-}
-
-// This does nothing until a cutout is lying on the profile. Strangers stay out of the album.
-fn keep_best() {
-  cutout = @laid else return
+// Misses and strangers stay out of the album.
+fn save(throw: Throw) {
   if not book.has(@commission) { return }
-  best = Best { throw: cutout.throw, score: cutout.score }
-  shelf.keep(Attempt { title: @commission.title, best })
+  score = @sitting.target.score(throw) else return
+  shelf.keep(Attempt { title: @commission.title, best: Best { throw, score } })
 }
 
-// A throw that's under way still counts, toward the commission that it was made for.
 pub fn take_up(next: Commission) {
   if next == @commission { return }
-  skip_ahead()
   @commission = next
   @sitting = Sitting(next.target())
   @aim = Throw {}
@@ -128,6 +128,5 @@ task play_out {
     now = await Window.next_frame()
     @sitting.advance(min(now - last_frame, longest_frame_ms) / 1000.0)
     last_frame = now
-    keep_best()
   }
 }

@@ -44,6 +44,17 @@ test "a throw counts even if the tab is closed while the scissors are at work" {
   expect open_quietly().texts(css(".tally")) == ["3 of 36 stars"]
 }
 
+test "a throw's stars don't show until it has been scored, and the earlier ones stay" {
+  tab = open_quietly()
+  tab.set_frame_rate(10)
+  throw_with_spin(tab, -35)
+  tab.type("Spin", "-36")
+  tab.click("Throw")
+  always(() => tab.texts(css(".tally")) == ["2 of 36 stars"], () => wait(4s))
+  wait(2s)
+  expect tab.texts(css(".tally")) == ["3 of 36 stars"]
+}
+
 type Mishap = nothing | reload | crash | overwritten
 
 // The mishap may come in any phase of the throw, or after its end.
