@@ -107,6 +107,30 @@ test "on a phone, throwing brings the room back into sight" {
   expect becomes_true(1s, () => tab.bounding_box(css(".room")).y > -1.0)
 }
 
+// Whether all of something is in a window of this height, and clear of the Throw button.
+fn is_in_sight(tab: BrowserTab, selector: Str, height: Int) -> Bool {
+  box = tab.bounding_box(css(selector))
+  box.y > -1.0
+    and box.y + box.height < F64(height + 1)
+    and not box.overlaps(tab.bounding_box(css(".throw")))
+}
+
+test "the T key brings the light back into sight, as the button does" {
+  tab = open_quietly()
+  tab.resize(390, 700)
+  tab.scroll_by(css("h1"), 0, 2000)
+  expect not is_in_sight(tab, ".glare", 700)
+  tab.press("t")
+  expect becomes_true(1s, () => is_in_sight(tab, ".glare", 700))
+}
+
+test "a throw can be watched on a phone that's held sideways" {
+  tab = open_quietly()
+  tab.resize(667, 375)
+  tab.click("Throw")
+  expect becomes_true(1s, () => is_in_sight(tab, ".glare", 375))
+}
+
 test "a perfect cutout lands exactly on the profile, whatever its size" {
   tab = open_quietly()
   choose(tab, each("The Llama", "The Garden Gnome"))
