@@ -131,6 +131,26 @@ test "a throw can be watched on a phone that's held sideways" {
   expect becomes_true(1s, () => is_in_sight(tab, ".glare", 375))
 }
 
+test "however it's thrown, in a window of any shape, the light and the profile are in sight" {
+  set_time_limit(120s)
+  tab = open_quietly()
+  tab.set_frame_rate(10)
+  width = each(340, 570, 700, 850, 1280)
+  for height in [320, 420, 600, 760] {
+    tab.resize(width, height)
+    for uses_key in [false, true] {
+      tab.focus("Sound")
+      tab.focus("Pirouette")
+      if uses_key { tab.press("t") } else { tab.click("Throw") }
+      expect becomes_true(1s, () => {
+        is_in_sight(tab, ".glare", height) and is_in_sight(tab, ".profile", height)
+      })
+
+      tab.press("t")
+    }
+  }
+}
+
 test "a perfect cutout lands exactly on the profile, whatever its size" {
   tab = open_quietly()
   choose(tab, each("The Llama", "The Garden Gnome"))
