@@ -49,11 +49,15 @@ h1 { margin: 0 auto 0 0; color: var(--brass); font-size: 1.5rem; font-style: ita
   .bench { grid-template-columns: 3fr 2fr }
 }
 
-/* On a phone the frame hangs above the stage, with the cutter's words below. */
 @media (max-width: 44rem) {
   header { flex-wrap: wrap; gap: 0 0.25rem; padding: 0.4rem 0.75rem 0.2rem }
   h1 { width: 100%; font-size: 1.3rem }
   .tally { margin-right: auto }
+  .bench { grid-template-columns: 100%; padding-bottom: 4.5rem }
+}
+
+/* On a phone the frame hangs above the stage, if there's the height to see both. */
+@media (max-width: 44rem) and (max-aspect-ratio: 4 / 5) {
   .wall { --skirting: 92%; --floor: 96% }
 
   .room {
@@ -63,6 +67,4 @@ h1 { margin: 0 auto 0 0; color: var(--brass); font-size: 1.5rem; font-style: ita
     flex-direction: column-reverse;
     align-items: center;
   }
-
-  .bench { grid-template-columns: 100%; padding-bottom: 4.5rem }
 }

@@ -70,6 +70,8 @@ pub fn pick_up(place: Int) {
 }
 
 pub fn throw_or_skip() {
+  // In a small window, reaching the dials may have scrolled the room away.
+  Window.scroll_into_view("room")
   @picked = none
   if @sitting.launch(@aim) {
     @album_at_launch = shelf.album

@@ -59,9 +59,6 @@ view ThrowButton() {
     // The second half of a double click would skip the throw that the first half began.
     if event.click_count == 2 { return }
     game.throw_or_skip()
-
-    // On a phone, reaching the dials may have scrolled the room away.
-    Window.scroll_into_view("room")
   }
 
   <button class="primary throw" on.click={press(event)}>
