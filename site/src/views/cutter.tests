@@ -23,6 +23,13 @@ test "hints give away the pose, then the arc and axis, and then the spin" {
   expect tab.attribute(css(".object path:last-child"), "d") == shown
 }
 
+test "a double click takes one hint, and leaves the player's arc alone" {
+  tab = open_quietly()
+  tab.type("Height", "150")
+  tab.double_click("Show me the pose")
+  expect tab.value("Height") == "150" and tab.is_visible("Copy the arc and axis")
+}
+
 test "the whole book can be played through, and hints cost nothing" {
   set_time_limit(120s)
   tab = open_quietly()
