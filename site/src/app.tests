@@ -1,5 +1,5 @@
 import test_tabs { BrowserTab, becomes_true, css, open_tab, wait }
-import ./playing { choose, copy_the_cutter, open_quietly }
+import ./playing { choose, copy_the_cutter, open_quietly, throw_with_spin }
 
 with test_tabs
 
@@ -85,6 +85,24 @@ test "a held key throws once, and takes one hint" {
   }
 
   expect tab.is_visible("Copy the arc and axis") and tab.is_visible("Up it goes…")
+}
+
+// The buttons that nudge a dial are left out, since each of their clicks is meant to count.
+test "a double click on any of the bench's buttons does just what one click does" {
+  set_time_limit(120s)
+  buttons = css(".bench button:not(.dial button)")
+  place = each(0..7)
+  screens = [false, true].map(is_double => {
+    tab = open_tab("/", browser: "{is_double}")
+    tab.click("Sound")
+    throw_with_spin(tab, -36)
+    expect tab.count(buttons) == 7
+    button = css(".bench button", text: tab.texts(buttons)[place])
+    if is_double { tab.double_click(button) } else { tab.click(button) }
+    tab.screen()
+  })
+
+  expect screens[0] == screens[1]
 }
 
 test "the page fits a phone, a tablet and a laptop" {
