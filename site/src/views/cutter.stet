@@ -40,7 +40,8 @@ pub view Cutter() {
     <p class="remark">"“{game.commission.remark}”"</p>
     <div class="verdict" role="status"><Verdict/></div>
     <div class="row">
-      <button on.click={game.take_hint()}>
+      // The second half of a double click would take the next hint too.
+      <button on.click={if event.click_count != 2 { game.take_hint() }}>
         <Icon name={icons.lightbulb}/>{game.next_hint.label}
       </button>
       if game.sitting.cutouts.any(cutout => stars(cutout.score) > 0) {
