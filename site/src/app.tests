@@ -169,6 +169,13 @@ test "however it's thrown, in a window of any shape, the light and the profile a
   }
 }
 
+test "in a narrow window, Tab doesn't leave the Height slider behind the Throw button" {
+  tab = open_quietly()
+  tab.resize(390, 700)
+  tab.press_in("Sound", "tab")
+  expect tab.is_focused("Height") and becomes_true(1s, () => is_in_sight(tab, ":focus", 700))
+}
+
 test "a perfect cutout lands exactly on the profile, whatever its size" {
   tab = open_quietly()
   choose(tab, each("The Llama", "The Garden Gnome"))
