@@ -176,6 +176,26 @@ test "in a narrow window, Tab doesn't leave the Height slider behind the Throw b
   expect tab.is_focused("Height") and becomes_true(1s, () => is_in_sight(tab, ":focus", 700))
 }
 
+test "Tab goes through every control, and each is in sight when it has the focus" {
+  set_time_limit(120s)
+  tab = open_quietly()
+  throw_with_spin(tab, -36)
+  controls = [
+    "How to play", "Sound", "Height", "Reach", "Swing", "Tilt", "Cartwheel", "Somersault",
+    "Pirouette", "Spin", "Throw", "Show me the pose", "Next profile", "Go back to cutout 1, 100%",
+  ]
+
+  for (width, height) in [(340, 600), (390, 700), (390, 850), (640, 400), (1280, 800)] {
+    tab.resize(width, height)
+    tab.focus("Album")
+    for control in controls {
+      tab.press("tab")
+      expect tab.is_focused(control)
+      expect control == "Throw" or becomes_true(1s, () => is_in_sight(tab, ":focus", height))
+    }
+  }
+}
+
 test "a perfect cutout lands exactly on the profile, whatever its size" {
   tab = open_quietly()
   choose(tab, each("The Llama", "The Garden Gnome"))
