@@ -31,3 +31,8 @@ h2 {
   letter-spacing: 0.14em;
   text-transform: uppercase;
 }
+
+/* In a narrow window the Throw button is pinned to the bottom, where it mustn't hide the focus. */
+@media (max-width: 44rem) {
+  :root { scroll-padding-bottom: 5rem }
+}
