@@ -112,6 +112,8 @@ pub type Sitting {
   // The target is never swapped, and only a launch changes the list of throws.
   claim every method { identical(@target, old @target) }
   claim every method except [launch] { @throws == old @throws }
+  // Nothing takes a throw back to an earlier phase, where it would light up or be cut out again.
+  claim every method except [launch] { Int(@phase()) >= Int(old @phase()) }
 
 pub fn Sitting.new(take target: Target) -> Sitting {
   claim identical(result.target, Frozen.of(target)) and result.throws.is_empty()
@@ -146,7 +148,6 @@ pub fn Sitting.launch(edit self, throw: Throw) -> Bool {
 
 // Lets time pass. Even a long gap ends only one phase, so a slow screen can't miss the flash.
 pub fn Sitting.advance(edit self, seconds: F64) {
-  claim Int(@phase()) >= Int(old @phase())
   claim @cutouts_owed() == old @cutouts_owed()
 
   var is_phase_over = false
