@@ -38,6 +38,13 @@ test "an outline is closed, and holds the area that's scored" (object: Object, t
   expect (enclosed_area(outline) - scored).abs() <= outline.length() * cell_meters
 }
 
+test "the speck of a boot that only grazes the light still has an outline" {
+  body = Object.boot.body()
+  throw = Throw { height: 255, reach: 492, swing: 2, tilt: 17, spin: -120 }
+  speck = shadows.cast(body, Flight(body, throw).pose_at_beam()).silhouette()
+  expect enclosed_area(Outline.around(speck)) > 0.0
+}
+
 test "the scissors go round at a steady pace" {
   outline = Outline { loops: [[xy(0, 0), xy(3, 0), xy(3, -1), xy(0, -1), xy(0, 0)]] }
   expect outline.cut(0).at == xy(0, 0)
