@@ -45,6 +45,19 @@ test "the speck of a boot that only grazes the light still has an outline" {
   expect enclosed_area(Outline.around(speck)) > 0.0
 }
 
+test "no scrap or pinhole is too small to be cut round" (pattern: u32, is_hole: Bool) {
+  set_time_limit(120s)
+  var cells = List.filled(side * side, is_hole)
+  for bit in 0..32 {
+    if (pattern >> bit) & 1 == 1 { cells[(100 + bit / 6) * side + 100 + bit % 6] = not is_hole }
+  }
+
+  outline = Outline.around(Silhouette { cells })
+  expect outline.loops.all(points => enclosed_area(Outline { loops: [points] }).abs() > 1e-9)
+  scored = F64(cells.count(is_paper => is_paper)) * cell_meters * cell_meters
+  expect (enclosed_area(outline) - scored).abs() <= outline.length() * cell_meters
+}
+
 test "the scissors go round at a steady pace" {
   outline = Outline { loops: [[xy(0, 0), xy(3, 0), xy(3, -1), xy(0, -1), xy(0, 0)]] }
   expect outline.cut(0).at == xy(0, 0)
