@@ -16,7 +16,10 @@ pub fn Outline.around(silhouette: Silhouette) -> Outline {
       is_top_edge = silhouette.covers(column, row) and not silhouette.covers(column, row - 1)
       if is_top_edge and not passed.has((column, row)) {
         stairs = walk_round(silhouette, Ant { column, row }, edit passed)
-        loops.push(straightened(smoothed(stairs)))
+        snips = straightened(smoothed(stairs))
+
+        // A speck or a sliver keeps its stairs, or it would be worn down to a point or a line.
+        loops.push(if snips.size > 3 { snips } else { stairs })
       }
     }
   }
