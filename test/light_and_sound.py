@@ -1,0 +1,159 @@
+#!/usr/bin/env python3
+"""Plays the built site in Chromium, to check what page tests can't: what the player hears."""
+import functools
+import http.server
+import json
+import os
+import shutil
+import subprocess
+import tempfile
+import threading
+import time
+import unittest
+
+FRAME_MS = 40
+THROW_MS = 5000
+
+# This runs before the page's own script. The test deals out the frames, so that a slow machine
+# sees the same ones as a fast one.
+PROBE = """
+const waiting = new Map();
+let now = 0, lastId = 0;
+window.requestAnimationFrame = call => (waiting.set(++lastId, call), lastId);
+window.cancelAnimationFrame = id => waiting.delete(id);
+window.settle = () => new Promise(done => setTimeout(done));
+window.nextFrame = ms => {
+  now += ms;
+  const calls = [...waiting.values()];
+  waiting.clear();
+  for (const call of calls) call(now);
+  return settle();
+};
+
+window.tones = 0;
+const start = AudioScheduledSourceNode.prototype.start;
+AudioScheduledSourceNode.prototype.start = function (...when) {
+  tones += 1;
+  return start.apply(this, when);
+};
+
+window.control = label => [...document.querySelectorAll("button, input")].find(
+  it => (it.ariaLabel ?? (it.querySelector(".title") ?? it).textContent) == label);
+"""
+
+
+class QuietFiles(http.server.SimpleHTTPRequestHandler):
+    def log_message(self, *_):
+        pass
+
+
+class PageTest(unittest.TestCase):
+    """Gives each test a fresh browser, which it drives by the DevTools protocol."""
+
+    def setUp(self):
+        files = functools.partial(QuietFiles, directory=os.environ["SITE"])
+        server = http.server.ThreadingHTTPServer(("127.0.0.1", 0), files)
+        threading.Thread(target=server.serve_forever, daemon=True).start()
+        self.addCleanup(server.server_close)
+        self.addCleanup(server.shutdown)
+        self.address = f"http://127.0.0.1:{server.server_port}/"
+        self.start_chromium()
+        self.send("Page.enable")
+        self.send("Page.addScriptToEvaluateOnNewDocument", source=PROBE)
+        self.load()
+
+    def start_chromium(self):
+        names = [os.environ.get("CHROME"), os.environ.get("CHROME_PATH"), "chromium", "google-chrome"]
+        program = next(filter(shutil.which, filter(None, names)))
+        profile = tempfile.mkdtemp()
+        self.addCleanup(shutil.rmtree, profile, ignore_errors=True)
+
+        # Chromium reads commands from descriptor 3 and answers on 4. It quits when they're closed.
+        self.chromium = subprocess.Popen(
+            ["sh", "-c", 'exec "$@" 3<&0 4>&1 >/dev/null 2>&1', "sh", program, "--headless",
+             "--no-sandbox", "--mute-audio", "--remote-debugging-pipe", f"--user-data-dir={profile}"],
+            stdin=subprocess.PIPE, stdout=subprocess.PIPE)
+        self.addCleanup(self.chromium.communicate)
+        self.session, self.unread = {}, b""
+        target = self.send("Target.createTarget", url="about:blank")
+        self.session = self.send("Target.attachToTarget", flatten=True, **target)
+
+    def send(self, method, **params):
+        command = {"id": 1, "method": method, "params": params, **self.session}
+        self.chromium.stdin.write(json.dumps(command).encode() + b"\0")
+        self.chromium.stdin.flush()
+        while "id" not in (reply := self.receive()):
+            pass
+        self.assertNotIn("error", reply)
+        return reply["result"]
+
+    def receive(self):
+        while b"\0" not in self.unread:
+            more = self.chromium.stdout.read1()
+            self.assertTrue(more, "Chromium has quit")
+            self.unread += more
+        message, self.unread = self.unread.split(b"\0", 1)
+        return json.loads(message)
+
+    def js(self, code):
+        reply = self.send(
+            "Runtime.evaluate", expression=code, awaitPromise=True, returnByValue=True, userGesture=True)
+        self.assertNotIn("exceptionDetails", reply)
+        return reply["result"].get("value")
+
+    def wait_until(self, condition):
+        deadline = time.monotonic() + 60
+        while not self.js(condition):
+            self.assertLess(time.monotonic(), deadline, condition)
+            time.sleep(0.05)
+
+    def load(self):
+        self.send("Page.navigate", url=self.address)
+        self.wait_until("!!document.querySelector('.room')")
+
+    def click(self, label):
+        self.js(f"control({json.dumps(label)}).click(); settle()")
+
+    def set_dial(self, label, value):
+        dial = f"control({json.dumps(label)})"
+        self.js(f"{dial}.value = {value}; {dial}.dispatchEvent(new Event('input', {{bubbles: true}}))")
+
+    def play(self, ms):
+        for _ in range(ms // FRAME_MS):
+            self.js(f"nextFrame({FRAME_MS})")
+
+    def take_tones(self):
+        """How many tones have started since the last time. A chord's notes come by the real clock."""
+        return self.js("new Promise(done => setTimeout(() => (done(tones), tones = 0), 500))")
+
+
+class Sound(PageTest):
+    def tones_for_each_kind_of_throw(self):
+        counts = []
+        for height, is_skipped in [(110, False), (110, True), (260, False)]:
+            self.set_dial("Height", height)
+            self.click("Throw")
+            self.click("Skip ahead") if is_skipped else self.play(THROW_MS)
+            counts.append(self.take_tones())
+        return counts
+
+    def test_throws_sound_only_while_the_sound_is_on(self):
+        self.assertNotIn(0, self.tones_for_each_kind_of_throw())
+        self.click("Sound")
+        self.assertEqual(self.tones_for_each_kind_of_throw(), [0, 0, 0])
+        self.load()
+        self.assertEqual(self.tones_for_each_kind_of_throw(), [0, 0, 0])
+        self.click("Sound")
+        self.assertNotIn(0, self.tones_for_each_kind_of_throw())
+
+    def test_turning_the_sound_off_silences_the_rest_of_a_throw(self):
+        self.click("Throw")
+        self.play(400)
+        self.assertEqual(self.take_tones(), 1)
+        self.click("Sound")
+        self.play(THROW_MS)
+        self.assertEqual(self.take_tones(), 0)
+        self.assertTrue(self.js("!!control('Go back to cutout 1, 34%')"))
+
+
+unittest.main()
