@@ -1,5 +1,5 @@
 #!/usr/bin/env python3
-"""Plays the built site in Chromium, to check what page tests can't: what the player hears."""
+"""Plays the built site in Chromium, to check what page tests can't: how it looks and sounds."""
 import functools
 import http.server
 import json
@@ -11,11 +11,14 @@ import threading
 import time
 import unittest
 
-FRAME_MS = 40
+FRAME_MS = 80
 THROW_MS = 5000
 
-# This runs before the page's own script. The test deals out the frames, so that a slow machine
-# sees the same ones as a fast one.
+# In levels of gray. A flash lifts the room by about 40, and all that moves in it by under 4.
+FLASH_RISE = 6
+
+# This runs before the page's own script. The test deals out the frames, and moves the style
+# sheets' animations along with them, so that a slow machine sees the same ones as a fast one.
 PROBE = """
 const waiting = new Map();
 let now = 0, lastId = 0;
@@ -24,10 +27,21 @@ window.cancelAnimationFrame = id => waiting.delete(id);
 window.settle = () => new Promise(done => setTimeout(done));
 window.nextFrame = ms => {
   now += ms;
+  for (const animation of document.getAnimations()) animation.currentTime += ms;
   const calls = [...waiting.values()];
   waiting.clear();
   for (const call of calls) call(now);
   return settle();
+};
+
+// The room's average gray in a picture of the window, from 0 to 255.
+window.roomBrightness = async jpeg => {
+  const file = new Blob([Uint8Array.from(atob(jpeg), it => it.charCodeAt())]);
+  const {x, y, width, height} = document.querySelector(".room").getBoundingClientRect();
+  const pen = new OffscreenCanvas(width, height).getContext("2d");
+  pen.drawImage(await createImageBitmap(file), -x, -y);
+  const colors = pen.getImageData(0, 0, width, height).data.filter((_, i) => i % 4 < 3);
+  return colors.reduce((sum, color) => sum + color, 0) / colors.length;
 };
 
 window.tones = 0;
@@ -59,6 +73,8 @@ class PageTest(unittest.TestCase):
         self.address = f"http://127.0.0.1:{server.server_port}/"
         self.start_chromium()
         self.send("Page.enable")
+        self.send("Emulation.setDeviceMetricsOverride",
+                  width=640, height=400, deviceScaleFactor=1, mobile=False)
         self.send("Page.addScriptToEvaluateOnNewDocument", source=PROBE)
         self.load()
 
@@ -71,7 +87,8 @@ class PageTest(unittest.TestCase):
         # Chromium reads commands from descriptor 3 and answers on 4. It quits when they're closed.
         self.chromium = subprocess.Popen(
             ["sh", "-c", 'exec "$@" 3<&0 4>&1 >/dev/null 2>&1', "sh", program, "--headless",
-             "--no-sandbox", "--mute-audio", "--remote-debugging-pipe", f"--user-data-dir={profile}"],
+             "--no-sandbox", "--mute-audio", "--remote-debugging-pipe",
+             f"--user-data-dir={profile}"],
             stdin=subprocess.PIPE, stdout=subprocess.PIPE)
         self.addCleanup(self.chromium.communicate)
         self.session, self.unread = {}, b""
@@ -110,6 +127,7 @@ class PageTest(unittest.TestCase):
     def load(self):
         self.send("Page.navigate", url=self.address)
         self.wait_until("!!document.querySelector('.room')")
+        self.send("Animation.setPlaybackRate", playbackRate=0)
 
     def click(self, label):
         self.js(f"control({json.dumps(label)}).click(); settle()")
@@ -121,6 +139,25 @@ class PageTest(unittest.TestCase):
     def play(self, ms):
         for _ in range(ms // FRAME_MS):
             self.js(f"nextFrame({FRAME_MS})")
+
+    def room_brightness(self):
+        picture = self.send("Page.captureScreenshot", format="jpeg")["data"]
+        return self.js(f"roomBrightness('{picture}')")
+
+    def flashes_after(self, label, ms):
+        """Clicks a control, and counts the times that the room then begins to brighten."""
+        dimmest = last = self.room_brightness()
+        self.click(label)
+        flashes, is_rising = 0, False
+        for _ in range(ms // FRAME_MS):
+            level = self.room_brightness()
+            if level < last:
+                dimmest, is_rising = level, False
+            elif level > dimmest + FLASH_RISE and not is_rising:
+                flashes, is_rising = flashes + 1, True
+            last = level
+            self.play(FRAME_MS)
+        return flashes
 
     def take_tones(self):
         """How many tones have started since the last time. A chord's notes come by the real clock."""
@@ -154,6 +191,20 @@ class Sound(PageTest):
         self.play(THROW_MS)
         self.assertEqual(self.take_tones(), 0)
         self.assertTrue(self.js("!!control('Go back to cutout 1, 34%')"))
+
+
+class Light(PageTest):
+    def test_a_watched_throw_brightens_the_room_once(self):
+        self.assertEqual(self.flashes_after("Throw", THROW_MS), 1)
+        self.assertTrue(self.js("!!control('Go back to cutout 1, 34%')"))
+
+    def test_skipping_ahead_brightens_it_no_more(self):
+        self.assertEqual(self.flashes_after("Throw", 1600), 1)
+        self.assertEqual(self.flashes_after("Skip ahead", 600), 0)
+
+    def test_a_miss_never_brightens_it(self):
+        self.set_dial("Height", 260)
+        self.assertEqual(self.flashes_after("Throw", THROW_MS), 0)
 
 
 unittest.main()
