@@ -5,5 +5,8 @@ limits site
   may connect to self
   // No other module can wipe the album.
   only site/src/shelf, site/src/sound may use Storage
+  only site/src/shelf may use Storage.set_file
+  // The shelf can be read, and be handed a throw. No other function of it can be called.
+  only site/src/shelf may use site/src/shelf.stet except site/src/shelf.album, site/src/shelf.is_loading, site/src/shelf.keep
 
 ui site/

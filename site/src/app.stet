@@ -3,6 +3,8 @@ import widgets/shortcuts
 import ./game
 import ./rules/commissions { book }
 import ./rules/grades { star_scores }
+import ./rules/sittings { Sitting }
+import ./shelf
 import ./sound
 import ./views/controls { Controls }
 import ./views/cutter { Cutter }
@@ -14,6 +16,11 @@ import ./views/stage { Stage }
 
 // A crash or another tab can undo a text that's stored, so only the sound switch stores one.
 claim never uses Storage.set except [Storage.set_file, sound.toggle]
+
+// Only a throw writes to the album. package.stet leaves `keep` as the one way to do that.
+claim before shelf.keep(attempt) {
+  any Sitting.launch(_, throw) returned true { attempt.best.throw == throw }
+}
 
 var shows_album = false
 var shows_help = false

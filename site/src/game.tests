@@ -1,6 +1,6 @@
 import random
 import test_tabs { BrowserTab, css, wait }
-import ./playing { open_quietly, throw_with_spin }
+import ./playing { choose, open_quietly, throw_with_spin }
 import ./rules/grades { stars }
 import ./rules/silhouettes { Percent }
 
@@ -100,4 +100,49 @@ test "whatever befalls two tabs, the album has the best of all their throws" {
     tab.click("Album")
     expect tab.texts(css(".standing")) == standings
   }
+}
+
+test "How to play costs no stars" {
+  tab = open_quietly()
+  throw_with_spin(tab, -36)
+  tab.click("How to play")
+  tab.click("Close")
+  tab.reload()
+  expect tab.texts(css(".tally")) == ["3 of 36 stars"]
+}
+
+// A screen shows each button as [Name], or as [Name, on].
+fn button_names(tab: BrowserTab) -> List<Text> {
+  tab.screen().split('[').list()[1..].map(rest => rest.cut(']').0.replace(", on", ""))
+}
+
+// It finds the page's buttons for itself, so one that's added later is tried too.
+test "no control but Throw changes what's saved" {
+  set_time_limit(120s)
+  tab = open_quietly()
+  tab.store(:local, "album", `{"bests": {"The Llama": {"throw": {}, "score": 80}}}`)
+  for spin in [20, -36] { throw_with_spin(tab, spin) }
+  before = saved_album(tab)
+  expect before.all(text => text is not none) and button_names(tab).size >= 21
+  for dial in Dial.all { tab.type(dial.label, "{dial.reading(Throw {}) + 1}") }
+  for name in reverse button_names(tab) {
+    if name == "Throw" { continue }
+    tab.click(name)
+    if tab.is_visible("Close") { tab.click("Close") }
+    expect saved_album(tab) == before
+  }
+
+  for key in ["h", "a", "escape", "?", "escape"] { tab.press(key) }
+  for title in ["The Llama", "The High Kick"] { choose(tab, title) }
+  tab.click("Album")
+  tab.click("Invite a stranger")
+  tab.reload()
+  tab.click("Album")
+  expect saved_album(tab) == before
+  expect tab.texts(css(".standing")).filter(text => text != "Not tried") == ["100%", "80%"]
+}
+
+fn saved_album(tab: BrowserTab) -> List<Text?> {
+  [34, 100].map(score => tab.stored_file("attempts/{score}/The High Kick")?.text())
+    + [tab.stored(:local, "album")]
 }
