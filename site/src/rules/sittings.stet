@@ -71,12 +71,14 @@ pub fn Toss.shadow_pose(self) -> Pose {
 
 pub type Sitting {
   pub readonly target: Frozen<Target>,
+  // The throw from an earlier sitting that this one opened with. It isn't thrown again.
+  pub readonly recalled: Throw? = none,
   pub readonly toss: Toss? = none,
   // Every throw that the player has made, oldest first.
   pub readonly throws: List<Throw> = [],
   // The number of the throw that set off each flash, counting from 1.
   pub readonly flashes: List<Int> = [],
-  // The cutout from each of those flashes, once it has been laid over the target.
+  // The recalled throw's cutout, and then each flash's, once it has been laid over the target.
   pub readonly cutouts: List<Cutout> = [],
   // The latest flash's cutout, until then.
   pub readonly pending: Cutout? = none,
@@ -92,10 +94,15 @@ pub type Sitting {
     if throw.passage() == :through and not is_flying { @flashes.has(i + 1) }
   }
   // Each flash gives exactly one cutout, though the latest may still be on its way.
-  claim @flashes.size == @cutouts.size + if @pending is none { 0 } else { 1 }
+  claim head_start(@recalled) + @flashes.size
+    == @cutouts.size + if @pending is none { 0 } else { 1 }
   claim (@pending is none) == ((@toss?.phase else :finished) is :flying | :finished)
-  // That cutout comes from the throw that set off the flash.
-  claim every i, cutout in @cutouts { cutout.throw == @throws[@flashes[i] - 1] }
+  // That cutout comes from the throw that set off the flash. The only other is the recalled
+  // throw's.
+  claim every i in head_start(@recalled)..@cutouts.size {
+    @cutouts[i].throw == @throws[@flashes[i - head_start(@recalled)] - 1]
+  }
+  claim @recalled is none or @cutouts.first()?.throw == @recalled
   claim @pending is none or @flashes.last() == @throws.size
   // Every cutout is the one that its throw gives, with the score that goes with it.
   claim every cutout in @cutouts { identical(@target.cutout(cutout.throw), some(cutout)) }
@@ -109,14 +116,30 @@ pub type Sitting {
   claim if @toss is some(toss) {
     identical(toss.flight, Flight(@target.object.body(), toss.flight.throw))
   }
-  // The target is never swapped, and only a launch changes the list of throws.
-  claim every method { identical(@target, old @target) }
+  // What it opened with is never swapped, and only a launch changes the list of throws.
+  claim every method {
+    identical(@target, old @target) and @recalled == old @recalled
+  }
   claim every method except [launch] { @throws == old @throws }
   // Nothing takes a throw back to an earlier phase, where it would light up or be cut out again.
   claim every method except [launch] { Int(@phase()) >= Int(old @phase()) }
 
-pub fn Sitting.new(take target: Target) -> Sitting {
-  claim identical(result.target, Frozen.of(target)) and result.throws.is_empty()
+// How many cutouts a sitting has before its first flash.
+spec fn head_start(recalled: Throw?) -> Int {
+  if recalled is none { 0 } else { 1 }
+}
+
+// It opens with the cutout of the player's best throw, unless that misses the beam.
+pub fn Sitting.new(take target: Target, best: Throw? = none) -> Sitting {
+  claim identical(result.target, Frozen.of(target))
+  claim result.recalled == if best?.passage() == :through { best } else { none }
+
+  // Opening isn't a throw.
+  claim result.throws.is_empty() and result.flashes.is_empty() and result.phase() == :finished
+
+  if best is some(throw) and target.cutout(throw) is some(cutout) {
+    return Sitting { target: Frozen.of(target), recalled: throw, cutouts: [cutout] }
+  }
 
   Sitting { target: Frozen.of(target) }
 }

@@ -1,5 +1,5 @@
-fn new_sitting() -> Sitting {
-  Sitting(Target.record(:teapot, Throw { spin: 45 }) else panic("it crosses the beam"))
+fn new_sitting(best: Throw? = none) -> Sitting {
+  Sitting(Target.record(:teapot, Throw { spin: 45 }) else panic("it crosses the beam"), best: best)
 }
 
 fn phases_seen(edit sitting: Sitting, frame_seconds: F64) -> List<Phase> {
@@ -59,6 +59,16 @@ test "the cutouts are the player's own throws, in order, less those that missed"
 
   expect sitting.flashes == [1, 3]
   expect sitting.cutouts.map(cutout => cutout.throw) == [first, last]
+}
+
+test "a best throw's cutout comes first and has no flash, unless it misses the beam" {
+  (best, latest) = (Throw { spin: 45 }, Throw { tilt: 30 })
+  var sitting = new_sitting(best: best)
+  expect sitting.cutouts.map(cutout => cutout.score) == [100] and sitting.flashes.is_empty()
+  expect sitting.launch(latest)
+  sitting.finish()
+  expect sitting.cutouts.map(cutout => cutout.throw) == [best, latest] and sitting.flashes == [1]
+  expect new_sitting(best: Throw { height: 260 }).cutouts.is_empty()
 }
 
 test "any watched throw moves only forward, never jumps, and is over in eight seconds" (
