@@ -207,4 +207,31 @@ class Light(PageTest):
         self.assertEqual(self.flashes_after("Throw", THROW_MS), 0)
 
 
+class Opening(PageTest):
+    def choose(self, title):
+        self.click("Album")
+        self.click(title)
+
+    def assert_silent_cutout(self):
+        self.assertEqual(self.js("document.querySelectorAll('.cutout').length"), 1)
+        self.play(1000)
+        self.assertEqual(self.take_tones(), 0)
+
+    def test_a_profile_opens_without_a_sound(self):
+        self.click("Throw")
+        self.click("Skip ahead")
+        self.take_tones()
+        self.load()
+        self.assert_silent_cutout()
+
+        # It's opened after a throw at another profile, and then in the middle of one.
+        for ms in [THROW_MS, 400]:
+            self.choose("The Llama")
+            self.click("Throw")
+            self.play(ms)
+            self.assertNotEqual(self.take_tones(), 0)
+            self.choose("The High Kick")
+            self.assert_silent_cutout()
+
+
 unittest.main()

@@ -89,19 +89,30 @@ fn save(throw: Throw) {
 }
 
 pub fn take_up(next: Commission) {
-  if next == @commission { return }
+  if next != @commission { begin(next) }
+}
+
+// The shelf is read just this once, so that a later save can't move the dials.
+fn begin(next: Commission) {
+  claim never uses Storage.set
+
+  best = if book.has(next) { shelf.album.best(next.title)?.throw } else { none }
   @commission = next
-  @sitting = Sitting(next.target())
-  @aim = Throw {}
+  @sitting = Sitting(next.target(), best: best)
+  @aim = @sitting.recalled else Throw {}
   @next_hint = :pose
-  @picked = none
+  @picked = if @sitting.recalled is none { none } else { some(0) }
 }
 
 pub fn take_up_stranger() { take_up(stranger(u32(1 + Random.below(stranger_count)))) }
 
 // Once the book is done, strangers follow one another for ever.
 pub fn take_up_next() {
-  if book.find(@commission) is some(place) and @album.next_unmatched(place + 1) is some(next) {
+  // A recalled cutout may have a star that its saved score hasn't, so the search may come back
+  // here.
+  if book.find(@commission) is some(place)
+      and @album.next_unmatched(place + 1) is some(next)
+      and next != place {
     take_up(book[next])
   } else {
     take_up_stranger()
@@ -112,13 +123,16 @@ task open {
   run while not @is_open
 
   await until not shelf.is_loading
-  take_up(book[@album.next_unmatched(0) else 0])
+  begin(book[@album.next_unmatched(0) else 0])
   @is_open = true
 }
 
 // Storage that never answers mustn't leave the page blank.
 task open_anyway {
+  run while not @is_open
+
   await sleep(2s)
+  begin(@commission)
   @is_open = true
 }
 

@@ -1,5 +1,6 @@
 // Steps that the page's tests share.
 import test_tabs { BrowserTab, css, open_tab }
+import ./rules/dials { Dial }
 
 // With the sound off, a test can stay in the simulated browser, which is much quicker.
 pub fn open_quietly() -> BrowserTab {
@@ -23,4 +24,9 @@ pub fn copy_the_cutter(tab: BrowserTab) {
   tab.click("Show me the pose")
   tab.click("Copy the arc and axis")
   tab.click("Copy the whole throw")
+}
+
+// Height, Reach, Swing, Tilt and Spin.
+pub fn dial_values(tab: BrowserTab) -> Text {
+  Dial.all.map(dial => tab.value(dial.label)).join(" ")
 }

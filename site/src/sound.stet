@@ -18,8 +18,10 @@ pub fn toggle() { @setting.set(not @is_on) }
 
 // Each phase cuts off the one before, so skipping ahead also stops the scissors.
 task accompany {
-  restart on game.phase
+  restart on game.phase, game.commission
 
+  // The cutout that a profile opens with comes from no throw, and gets no chord.
+  if game.sitting.toss is none { return }
   match game.phase {
     :flying => tone(180, 420, 0.5)
     :flashing => tone(1800, 70, 0.2)

@@ -1,5 +1,5 @@
 import test_tabs { BrowserTab, css, wait }
-import ../playing { open_quietly }
+import ../playing { choose, open_quietly, throw_with_spin }
 import ../rules/throws { Throw }
 import ../watching { Scene, each_scene, is_same_moment }
 
@@ -82,6 +82,19 @@ test "the player sees one flash and then one cutout for each throw, and nothing 
 
   tab.click("Go back to cutout 1, 34%")
   expect watch_signs(tab, 10) == ["cutout"]
+}
+
+test "a profile opens with only its best cutout, and its next throw has one flash and one more" {
+  set_time_limit(120s)
+  tab = open_quietly()
+  tab.set_frame_rate(10)
+  throw_with_spin(tab, -35)
+  tab.reload()
+  choose(tab, "The High Kick")
+  expect watch_signs(tab, 20) == ["cutout"]
+  tab.type("Spin", "-36")
+  tab.click("Throw")
+  expect watch_signs(tab, 60) == one_throw and tab.count(css(".cuttings li")) == 2
 }
 
 test "skipping ahead, from any phase, goes straight to the one cutout" {

@@ -1,0 +1,127 @@
+// What a profile opens with.
+import json
+import test_tabs { BrowserTab, css, wait }
+import ./playing { choose, dial_values, open_quietly, throw_with_spin }
+import ./rules/albums { Attempt, Best }
+import ./rules/commissions { book }
+import ./rules/silhouettes { Percent }
+import ./rules/throws { Throw }
+
+with test_tabs
+
+const usual_dials = "110 560 0 0 20"
+
+// Saves a throw as another tab would, or a release that scored it differently.
+fn save(tab: BrowserTab, title: Str, throw: Throw, score: Percent) {
+  attempt = Attempt { title, best: Best { throw, score } }
+  tab.store_file("attempts/{attempt.key()}", json.encode(attempt).bytes)
+}
+
+fn cuttings(tab: BrowserTab) -> List<Text> { tab.texts(css(".cuttings li span")) }
+
+fn is_still(tab: BrowserTab) -> Bool {
+  tab.count(css(".flash, .flashing, .shadow, .scissors")) == 0 and tab.is_visible("Throw")
+}
+
+test "a profile opens with its best throw, whose cutout can be picked up later" {
+  tab = open_quietly()
+  tab.set_frame_rate(10)
+  for spin in [-35, -37, 20] { throw_with_spin(tab, spin) }
+  expect cuttings(tab) == ["34%", "89%", "89%"]
+  outline = tab.attribute(css(".cuttings li:last-child .red"), "d")
+  tab.reload()
+  expect tab.texts(css(".caption")) == ["The Last Drop"] and dial_values(tab) == usual_dials
+  expect tab.count(css(".cutout, .cuttings li")) == 0
+  always(
+    () => is_still(tab),
+    () => {
+      choose(tab, "The High Kick")
+      wait(5s)
+    },
+  )
+
+  expect dial_values(tab) == "110 560 0 0 -35" and tab.attribute(css(".cutout"), "d") == outline
+  expect tab.texts(css(".score")) == ["89% overlap"] and tab.count(css(".score .won")) == 2
+  expect cuttings(tab) == ["89%"] and tab.is_visible("Next profile")
+  throw_with_spin(tab, -36)
+  expect tab.texts(css(".score")) == ["100% overlap"] and cuttings(tab) == ["100%", "89%"]
+  tab.click("Go back to cutout 1, 89%")
+  expect dial_values(tab) == "110 560 0 0 -35" and tab.texts(css(".score")) == ["89% overlap"]
+}
+
+test "a reload brings back the best throw, and not the last one or the hints" {
+  tab = open_quietly()
+  throw_with_spin(tab, -33)
+  tab.type("Height", "260")
+  throw_with_spin(tab, -33)
+  tab.click("Show me the pose")
+  saved = tab.stored_file("attempts/73/The High Kick")
+  tab.reload()
+  always(() => is_still(tab), () => wait(5s))
+  expect tab.texts(css(".caption")) == ["The High Kick"] and dial_values(tab) == "110 560 0 0 -33"
+  expect tab.texts(css(".seal text")) == ["73%"] and cuttings(tab) == ["73%"]
+  expect not tab.is_visible("Next profile") and tab.is_visible("Show me the pose")
+  expect saved is not none and tab.stored_file("attempts/73/The High Kick") == saved
+}
+
+test "Next profile opens with all five dials of its best throw, even in the middle of a throw" {
+  tab = open_quietly()
+  throw_with_spin(tab, -36)
+  if each(false, true) { tab.click("Throw") }
+  save(tab, "The Last Drop", Throw { height: 140, reach: 480, swing: 40, tilt: -9, spin: 3 }, 40)
+  tab.click("Next profile")
+  always(() => is_still(tab), () => wait(5s))
+  expect dial_values(tab) == "140 480 40 -9 3" and tab.count(css(".cutout, .cuttings li")) == 2
+}
+
+test "the cutout has today's score, and the album keeps the one that was saved" {
+  (spin, saved, today, has_star) = each((-36, 60, 100, true), (20, 90, 34, false))
+  tab = open_quietly()
+  save(tab, "The High Kick", Throw { spin }, saved)
+  choose(tab, "The Llama")
+  choose(tab, "The High Kick")
+  expect tab.texts(css(".score")) == ["{today}% overlap"]
+  expect tab.is_visible("Next profile") == has_star
+  expect tab.stored_file("attempts/{today}/The High Kick") is none
+  tab.click("Album")
+  expect tab.texts(css(".standing")).first() == "{saved}%"
+}
+
+test "Next profile moves on from the last profile, whose star the album doesn't know of" {
+  tab = open_quietly()
+  for place, commission in book {
+    save(tab, commission.title, commission.throw, if place == 3 { 74 } else { 100 })
+  }
+
+  tab.reload()
+  expect tab.texts(css(".caption")) == [book[3].title]
+  tab.click("Next profile")
+  expect tab.has_text(css(".caption"), "Stranger No.") and dial_values(tab) == usual_dials
+}
+
+test "a saved throw that misses the beam isn't brought back" {
+  tab = open_quietly()
+  save(tab, "The High Kick", Throw { height: 260, spin: -36 }, 50)
+  tab.reload()
+  expect dial_values(tab) == usual_dials and tab.count(css(".cutout, .cuttings li, .score")) == 0
+}
+
+test "a save from another tab moves no dial and adds no cutout, until the profile is next opened" {
+  (tab, other) = (open_quietly(), open_quietly())
+  if each(false, true) { throw_with_spin(tab, -33) }
+  before = (dial_values(tab), cuttings(tab))
+  throw_with_spin(other, -36)
+  wait(5s)
+  expect tab.texts(css(".tally")) == ["3 of 36 stars"]
+  expect (dial_values(tab), cuttings(tab)) == before
+  choose(tab, "The Llama")
+  choose(tab, "The High Kick")
+  expect dial_values(tab) == "110 560 0 0 -36" and cuttings(tab) == ["100%"]
+}
+
+test "choosing the profile that's already open keeps its dials and its cutouts" {
+  tab = open_quietly()
+  for spin in [-35, 20] { throw_with_spin(tab, spin) }
+  choose(tab, "The High Kick")
+  expect dial_values(tab) == usual_dials and cuttings(tab) == ["34%", "89%"]
+}
