@@ -58,3 +58,19 @@ test "a finger on the wallpaper scrolls the page, and one on the knob drags it" 
   expect swipe_scrolls(tab, 320, 50) and dial_values(tab) == "110 560 0 0 20"
   expect not swipe_scrolls(tab, 0, 0) and dial_values(tab) == "170 560 0 0 20"
 }
+
+// The knob starts at the stage's origin, and can be taken hold of from 44 units away.
+test "wherever a swipe starts on the stage, it either drags the knob or scrolls, and never both" {
+  set_time_limit(120s)
+  (width, height) = each((667, 375), (390, 700))
+  tab = open_phone(width, height)
+  for x in [-340.0, -110.0, -38.0, 0.0, 52.0, 400.0] {
+    for y in [-120.0, 0.0, 38.0, 52.0, 215.0] {
+      is_on_knob = x.hypot(y) < 44.0
+      expect swipe_scrolls(tab, x, y) == not is_on_knob
+      expect (dial_values(tab) != "110 560 0 0 20") == is_on_knob
+      if is_on_knob { tab.reload() }
+      tab.scroll_by(css(".stage"), 0, -2000)
+    }
+  }
+}
