@@ -3,7 +3,9 @@
 .dot { fill: var(--paper); stroke: #5c4318 }
 .miss .dot { fill: #ff7a5c }
 .crossing { fill: #7a5620 }
-.handle { cursor: move }
+
+/* A finger scrolls from anywhere but here. Chromium ignores touch-action on a group that's inline. */
+.handle { display: block; cursor: move; touch-action: none }
 .knob { fill: var(--brass); stroke: #5c4318; stroke-width: 2; transition: scale 0.15s }
 .handle:hover .knob { scale: 1.2 }
 .arrows { fill: #3d2a0c }

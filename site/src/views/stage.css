@@ -1,4 +1,4 @@
-.stage { display: block; width: 100%; overflow: visible; user-select: none; touch-action: none }
+.stage { display: block; width: 100%; overflow: visible; user-select: none }
 .object { pointer-events: none }
 .rays { fill: #ffe9b0; opacity: 0.16 }
 .flash { opacity: 0; pointer-events: none }
