@@ -75,3 +75,18 @@ test "wherever a swipe starts on the stage, it either drags the knob or scrolls,
     }
   }
 }
+
+// The stage's coordinates for a distance in the window's pixels.
+fn in_units(tab: BrowserTab, pixels: F64) -> F64 {
+  pixels * 900.0 / tab.bounding_box(css(".stage")).width
+}
+
+test "the knob doesn't jump when it's grabbed off center" {
+  tab = open_quietly()
+  tab.resize(1280, 800)
+  tab.point_at(css(".stage"), 0, in_units(tab, 30))
+  tab.pointer_down()
+  tab.point_at(css(".stage"), in_units(tab, 1), in_units(tab, 30))
+  tab.pointer_up()
+  expect dial_values(tab) == "110 562 0 0 20"
+}
