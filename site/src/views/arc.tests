@@ -90,3 +90,36 @@ test "the knob doesn't jump when it's grabbed off center" {
   tab.pointer_up()
   expect dial_values(tab) == "110 562 0 0 20"
 }
+
+// A unit of the stage is 1/1.2 cm of Height, and twice that of Reach.
+test "wherever it's grabbed, the knob moves as far as the pointer does, within its limits" {
+  set_time_limit(120s)
+  tab = open_quietly()
+  tab.resize(each(390, 1280), 800)
+  for (x, y) in [(0.0, 0.0), (40.0, 0.0), (-28.0, 28.0), (5.0, -40.0)] {
+    tab.type("Height", "200")
+    tab.type("Reach", "400")
+    tab.point_at(css(".stage"), -96.0 + x, -108.0 + y)
+    tab.pointer_down()
+    for (right, down, dials) in [
+      (0.0, 0.0, "200 400"), (12.0, 0.0, "200 420"), (-60.0, 36.0, "170 300"),
+      (300.0, -90.0, "260 600"), (-200.0, 250.0, "60 240"), (6.0, -6.0, "205 410"),
+    ] {
+      tab.point_at(css(".stage"), -96.0 + x + right, -108.0 + y + down)
+      expect dial_values(tab) == "{dials} 0 0 20"
+    }
+
+    tab.pointer_up()
+  }
+}
+
+test "the knob follows only the finger that holds it" {
+  tab = open_phone(667, 375)
+  tab.finger_down(css(".stage"), 0, 0)
+  tab.finger_down(css(".stage"), 300, 100, finger: 2)
+  tab.finger_move(css(".stage"), 300, 40, finger: 2)
+  expect dial_values(tab) == "110 560 0 0 20"
+  tab.finger_up(finger: 2)
+  tab.finger_move(css(".stage"), 0, -72)
+  expect dial_values(tab) == "170 560 0 0 20"
+}
