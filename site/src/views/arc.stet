@@ -10,7 +10,7 @@ const dot_count = 44
 // The object is sketched this far along its way to the beam. The rest is for the player to judge.
 const ghost_shares = [0.33, 0.66]
 
-pub view Arc(on.grab) {
+pub view Arc(on.grab: PointerEvent) {
   live throw = game.aim
   live crossing = paths.pixels(@throw.position(@throw.seconds_to_beam()))
   live gate = beam_radius * pixels_per_meter
@@ -31,7 +31,7 @@ pub view Arc(on.grab) {
     <g
       class="handle"
       transform={paths.translation(@throw.peak())}
-      on.pointerdown={if event.button == 0 { on.grab() }}
+      on.pointerdown={if event.button == 0 { on.grab(event) }}
       on.pointermove={}
     >
       <circle r="44" fill="transparent"/>

@@ -12,27 +12,42 @@ const width = 900.0
 const height = 500.0
 const held: Pose = Pose { turn: Rotation.identity(), at: xyz(hand.x, hand.y, 0) }
 
-fn place_of(event: PointerEvent) -> Point {
-  from_center = xy(event.x - event.width / 2.0, event.height / 2.0 - event.y)
-  from_center * (width / event.width / paths.pixels_per_meter)
-}
+// The press that took hold of the knob, and where the knob was then.
+data Grip { pointer: Int, pressed_at: Point, peak: Point }
+
+fn in_window(event: PointerEvent) -> Point { xy(event.client_x, -event.client_y) }
 
 pub view Stage() {
-  var is_dragging = false
+  var grip: Grip? = none
   live pose = if game.is_throwing and game.sitting.toss is some(toss) { toss.pose() } else { held }
   live underside =
     game.model.body.parts.flat_map(part => part.corners.map(at => at.y)).min() else 0.0
   live is_flashing = game.phase == :flashing
+
+  fn grab(event: PointerEvent) {
+    @grip = Grip { pointer: event.id, pressed_at: in_window(event), peak: game.aim.peak() }
+  }
+
+  fn drag(event: PointerEvent) {
+    if @grip is some(grip) and grip.pointer == event.id {
+      meters_per_pixel = width / event.width / paths.pixels_per_meter
+      game.move_peak(grip.peak + (in_window(event) - grip.pressed_at) * meters_per_pixel)
+    }
+  }
+
+  fn let_go(event: PointerEvent) {
+    if @grip?.pointer == event.id { @grip = none }
+  }
 
   <svg
     class="stage"
     viewBox="{-width / 2.0} {-height / 2.0} {width} {height}"
     role="img"
     aria-label="The {game.commission.object.noun}, the lamp and the paper screen"
-    on.pointermove={if @is_dragging { game.move_peak(place_of(event)) }}
-    on.pointerup={@is_dragging = false}
-    on.pointercancel={@is_dragging = false}
-    on.pointerleave={@is_dragging = false}
+    on.pointermove={drag(event)}
+    on.pointerup={let_go(event)}
+    on.pointercancel={let_go(event)}
+    on.pointerleave={let_go(event)}
   >
     <defs>
       <radialGradient id="halo">
@@ -47,7 +62,7 @@ pub view Stage() {
     <g transform={paths.translation(hand + xy(0, @underside))}>
       <Hand has_let_go={game.is_throwing}/>
     </g>
-    if not game.is_throwing { <Arc on.grab={@is_dragging = true}/> }
+    if not game.is_throwing { <Arc on.grab={grab(value)}/> }
     <g class="object" class.held={not game.is_throwing}>
       <LifeSize model={game.model} pose={@pose}/>
     </g>
