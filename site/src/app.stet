@@ -11,6 +11,7 @@ import ./views/cutter { Cutter }
 import ./views/cuttings { Cuttings }
 import ./views/gallery { Gallery }
 import ./views/help { Help }
+import ./views/panel { ClickShield }
 import ./views/portrait { Portrait }
 import ./views/stage { Stage }
 
@@ -52,6 +53,7 @@ view Page() {
     </main>
     if @shows_album { <Gallery on.close={@shows_album = false}/> }
     if @shows_help { <Help on.close={@shows_help = false}/> }
+    <ClickShield/>
   </div>
 }
 

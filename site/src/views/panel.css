@@ -8,3 +8,6 @@
 
 .panel.broad { width: 66rem; background-image: url(/wallpaper.svg) }
 header { display: flex; align-items: center; justify-content: space-between }
+
+/* It's wide enough for the second tap of a finger. */
+.shield { position: fixed; z-index: 2; width: 4rem; height: 4rem; translate: -50% -50% }
