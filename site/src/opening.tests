@@ -125,3 +125,11 @@ test "choosing the profile that's already open keeps its dials and its cutouts" 
   choose(tab, "The High Kick")
   expect dial_values(tab) == usual_dials and cuttings(tab) == ["34%", "89%"]
 }
+
+test "a double click on Next profile doesn't skip one that opens with a star" {
+  tab = open_quietly()
+  save(tab, "The Last Drop", Throw { spin: 53 }, 74)
+  throw_with_spin(tab, -36)
+  tab.double_click("Next profile")
+  expect tab.texts(css(".caption")) == ["The Last Drop"] and tab.is_visible("Next profile")
+}

@@ -40,12 +40,12 @@ pub view Cutter() {
     <p class="remark">"“{game.commission.remark}”"</p>
     <div class="verdict" role="status"><Verdict/></div>
     <div class="row">
-      // The second half of a double click would take the next hint too.
+      // The second half of a double click would take the next hint, or the next profile, too.
       <button on.click={if event.click_count != 2 { game.take_hint() }}>
         <Icon name={icons.lightbulb}/>{game.next_hint.label}
       </button>
       if game.sitting.cutouts.any(cutout => stars(cutout.score) > 0) {
-        <button class="next end" on.click={game.take_up_next()}>
+        <button class="next end" on.click={if event.click_count != 2 { game.take_up_next() }}>
           "Next profile" <Icon name={icons.arrow_right}/>
         </button>
       }
