@@ -119,6 +119,21 @@ test "an album from an earlier release is carried on with, and left as it was" {
   expect tab.texts(css(".tally")) == ["5 of 36 stars"] and tab.stored(:local, "album") == album
 }
 
+test "one bad entry doesn't hide the rest of an earlier release's album" {
+  tab = open_quietly()
+  album = `{"bests": {"The High Kick": {"throw": {"spin": -35}, "score": 89}, `
+    + `"The Last Drop": {"throw": {"spin": 500}, "score": 50}}}`
+  tab.store(:local, "album", album)
+  tab.reload()
+  expect tab.texts(css(".tally")) == ["2 of 36 stars"]
+  tab.click("Album")
+  expect tab.texts(css(".standing")) == ["89%"] + List<Text>.filled(11, "Not tried")
+  tab.click(css(".title", text: "The High Kick"))
+  expect tab.value("Spin") == "-35"
+  throw_with_spin(tab, -36)
+  expect tab.stored(:local, "album") == album and tab.stored_keys(:local) == ["album", "sound"]
+}
+
 test "a tab that slept through another's saves doesn't write over them" {
   tab = open_quietly()
   best = `{"throw": {}, "score": 100}`
