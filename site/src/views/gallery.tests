@@ -1,3 +1,4 @@
+import json
 import test_tabs { css, open_tab, role, wait }
 import ../playing { open_quietly, choose, copy_the_cutter, throw_with_spin }
 
@@ -132,6 +133,43 @@ test "one bad entry doesn't hide the rest of an earlier release's album" {
   expect tab.value("Spin") == "-35"
   throw_with_spin(tab, -36)
   expect tab.stored(:local, "album") == album and tab.stored_keys(:local) == ["album", "sound"]
+}
+
+const bad_entries: List<Text> = [
+  `{"throw": {"height": 59}, "score": 90}`,
+  `{"throw": {"tilt": 1.5}, "score": 90}`,
+  `{"throw": {"spin": 1e999}, "score": 90}`,
+  `{"throw": {}, "score": 101}`,
+  `{"throw": {}, "score": "90"}`,
+  `{"throw": {}, "score": 90, "score": []}`,
+  `{"throw": null, "score": 90}`,
+  `{"throw": {}}`,
+  `[[90]]`,
+  `"\ud800"`,
+  `null`,
+]
+
+test "however an old album's entries are damaged, and wherever, just those are left out" {
+  set_time_limit(120s)
+  tab = open_quietly()
+  tab.click("Album")
+  for turn, bad_entry in bad_entries {
+    scores = List.filled_by(book.size, place => if (place + turn) % 5 == 0 {
+      none
+    } else {
+      some(70 + place)
+    })
+
+    var entries = List<Text>()
+    for place, score in scores {
+      entry = score.map(percent => json.fill(`{"throw": {}, "score": ?}`, percent)) else bad_entry
+      entries.push("\"{book[place].title}\": {entry}")
+    }
+
+    tab.store(:local, "album", `{"bests": {` + entries.join(", ") + "}}")
+    expect tab.texts(css(".standing"))
+      == scores.map(score => score.map(percent => "{percent}%") else "Not tried")
+  }
 }
 
 test "a tab that slept through another's saves doesn't write over them" {
