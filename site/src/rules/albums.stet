@@ -27,7 +27,7 @@ pub type Album { bests: Map<Text, Best> = Map() }
     every title, best in old @bests { @best(title) is some(kept) and kept.score >= best.score }
   }
 
-pub Album is Json
+pub Album is Json { is_saved = true }
 
 pub fn Album.new() -> Album {
   claim every title: Text { result.best(title) is none }
@@ -64,6 +64,31 @@ pub fn Album.including(self, attempts: [Attempt]) -> Album {
 
   var album = self
   for attempt in attempts { album.keep(attempt.title, attempt.best) }
+  album
+}
+
+// Reads an album as earlier releases saved it, leaving out any entry that can't be read.
+pub fn read_old_album(text: Str) -> Album? {
+  if json.try_decode<Album>(text) is some(album) { return album }
+  json.try_decode<DamagedAlbum>(text)?.readable_part()
+}
+
+data DamagedAlbum { bests: Map<Text, json.RawJson> }
+DamagedAlbum is Json
+
+fn read_entry(entry: json.RawJson) -> Best? { json.try_decode<Best>(entry.text()) }
+
+fn DamagedAlbum.readable_part(self) -> Album {
+  // Each profile has just what its own entry says, whatever is wrong with the others.
+  claim every title: Text {
+    result.best(title) == if @bests.get(title) is some(entry) { read_entry(entry) } else { none }
+  }
+
+  var album = Album()
+  for title, entry in @bests {
+    if read_entry(entry) is some(best) { album.keep(title, best) }
+  }
+
   album
 }
 
