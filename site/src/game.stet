@@ -35,7 +35,7 @@ pub live progress = @sitting.toss?.progress() else 0.0
 pub live last_passage = @sitting.toss?.flight.throw.passage()
 pub live cutouts = @sitting.cutouts
 
-// Which cutout is lying on the profile: one that the player picked up, or else the last throw's.
+// Which cutout is lying on the profile: one that was picked up or recalled, or the last throw's.
 pub live laid_place = if @picked is none and not @is_throwing and @last_passage == :through {
   some(@cutouts.size - 1)
 } else {
@@ -108,8 +108,7 @@ pub fn take_up_stranger() { take_up(stranger(u32(1 + Random.below(stranger_count
 
 // Once the book is done, strangers follow one another for ever.
 pub fn take_up_next() {
-  // A recalled cutout may have a star that its saved score hasn't, so the search may come back
-  // here.
+  // A recalled cutout may have a star that its saved score hasn't, so this may come back to it.
   if book.find(@commission) is some(place)
       and @album.next_unmatched(place + 1) is some(next)
       and next != place {

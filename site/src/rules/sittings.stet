@@ -97,8 +97,7 @@ pub type Sitting {
   claim head_start(@recalled) + @flashes.size
     == @cutouts.size + if @pending is none { 0 } else { 1 }
   claim (@pending is none) == ((@toss?.phase else :finished) is :flying | :finished)
-  // That cutout comes from the throw that set off the flash. The only other is the recalled
-  // throw's.
+  // That cutout comes from the throw that set off the flash. The only other is the recalled one.
   claim every i in head_start(@recalled)..@cutouts.size {
     @cutouts[i].throw == @throws[@flashes[i - head_start(@recalled)] - 1]
   }
