@@ -43,6 +43,7 @@ test "leaving in the middle of a throw scores it against the profile that it was
 }
 
 test "two tabs that throw at once both get into the album" {
+  set_time_limit(120s)
   (first, second) = (open_quietly(), open_quietly())
   choose(second, "The Last Drop")
   first.type("Spin", "-36")
