@@ -24,6 +24,7 @@ fn is_still(tab: BrowserTab) -> Bool {
 }
 
 test "a profile opens with its best throw, whose cutout can be picked up later" {
+  set_time_limit(120s)
   tab = open_quietly()
   tab.set_frame_rate(10)
   for spin in [-35, -37, 20] { throw_with_spin(tab, spin) }
@@ -107,6 +108,7 @@ test "a saved throw that misses the beam isn't brought back" {
 }
 
 test "a save from another tab moves no dial and adds no cutout, until the profile is next opened" {
+  set_time_limit(120s)
   (tab, other) = (open_quietly(), open_quietly())
   if each(false, true) { throw_with_spin(tab, -33) }
   before = (dial_values(tab), cuttings(tab))

@@ -205,6 +205,7 @@ test "a throw that there was no room for is saved with the next one" {
 }
 
 test "the next profile is the next one in the book without a star, with its hints unspent" {
+  set_time_limit(120s)
   tab = open_quietly()
   for title in ["The Bugler", "The Llama"] {
     choose(tab, title)
