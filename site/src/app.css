@@ -31,11 +31,22 @@ h1 { margin: 0 auto 0 0; color: var(--brass); font-size: 1.5rem; font-style: ita
 .room {
   --screen-x: -640px;
   --screen-y: 20px;
+  position: relative;
   display: grid;
   grid-template-columns: 900fr 380fr;
   align-items: start;
   max-width: clamp(50rem, (100dvh - 20.75rem) * 2.56, 100rem);
   margin-inline: auto;
+}
+
+/* It stands under the frame, where nothing has to move to make way for it. */
+.open-study {
+  position: absolute;
+  inset: auto 14.8% 1.5% auto;
+  border: 1px solid var(--brass);
+  background: var(--night);
+  color: var(--brass);
+  translate: 50%;
 }
 
 .bench {
@@ -67,4 +78,6 @@ h1 { margin: 0 auto 0 0; color: var(--brass); font-size: 1.5rem; font-style: ita
     flex-direction: column-reverse;
     align-items: center;
   }
+
+  .open-study { inset: 30% 13.5% auto auto; width: 23%; padding: 0.3rem; line-height: 1.15; white-space: normal }
 }

@@ -4,6 +4,7 @@ import ./game
 import ./rules/commissions { book }
 import ./rules/grades { star_scores }
 import ./rules/sittings { Sitting }
+import ./rules/targets { Cutout }
 import ./shelf
 import ./sound
 import ./views/controls { Controls }
@@ -14,6 +15,7 @@ import ./views/help { Help }
 import ./views/panel { ClickShield }
 import ./views/portrait { Portrait }
 import ./views/stage { Stage }
+import ./views/study { StudyPanel }
 
 // A crash or another tab can undo a text that's stored, so only the sound switch stores one.
 claim never uses Storage.set except [Storage.set_file, sound.toggle]
@@ -25,6 +27,7 @@ claim before shelf.keep(attempt) {
 
 var shows_album = false
 var shows_help = false
+var studied: Cutout? = none
 var listener = shortcuts.Listener()
 
 fn press(event: KeyEvent) {
@@ -33,6 +36,7 @@ fn press(event: KeyEvent) {
   shortcut = @listener.press(event, help.commands) else return
   match shortcut {
     :throw => game.throw_or_skip()
+    :study => @studied = game.laid
     :hint => game.take_hint()
     :album => @shows_album = true
     :help => @shows_help = true
@@ -44,7 +48,18 @@ view Page() {
   <div class="parlor dark" on.keydown={press(event)}>
     <Masthead/>
     <main>
-      <div class="wall"><div id="room" class="room"><Stage/><Portrait/></div></div>
+      <div class="wall">
+        <div id="room" class="room">
+          <Stage/>
+          <Portrait/>
+          if game.laid is not none {
+            <button class="open-study" on.click={
+              panel.note_click(event, opens_panel: true)
+              @studied = game.laid
+            }>"Study the tumble"</button>
+          }
+        </div>
+      </div>
       <div class="bench">
         <Controls/>
         <Cutter/>
@@ -53,6 +68,7 @@ view Page() {
     </main>
     if @shows_album { <Gallery on.close={@shows_album = false}/> }
     if @shows_help { <Help on.close={@shows_help = false}/> }
+    if @studied is some(cutout) { <StudyPanel cutout={cutout} on.close={@studied = none}/> }
     <ClickShield/>
   </div>
 }

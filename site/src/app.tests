@@ -181,8 +181,9 @@ test "Tab goes through every control, and each is in sight when it has the focus
   tab = open_quietly()
   throw_with_spin(tab, -36)
   controls = [
-    "How to play", "Sound", "Height", "Reach", "Swing", "Tilt", "Cartwheel", "Somersault",
-    "Pirouette", "Spin", "Throw", "Show me the pose", "Next profile", "Go back to cutout 1, 100%",
+    "How to play", "Sound", "Study the tumble", "Height", "Reach", "Swing", "Tilt", "Cartwheel",
+    "Somersault", "Pirouette", "Spin", "Throw", "Show me the pose", "Next profile",
+    "Go back to cutout 1, 100%",
   ]
 
   for (width, height) in [(340, 600), (390, 700), (390, 850), (640, 400), (1280, 800)] {

@@ -2,10 +2,11 @@ import widgets/shortcuts { Command }
 import ../rules/grades { star_scores }
 import ./panel { Panel }
 
-pub type Shortcut = throw | hint | album | help
+pub type Shortcut = throw | study | hint | album | help
 
 pub live commands = [
   Command { id: Shortcut.throw, label: "Throw, or skip ahead", keys: "t" },
+  Command { id: Shortcut.study, label: "Study the tumble", keys: "s" },
   Command { id: Shortcut.hint, label: "Take the next hint", keys: "h" },
   Command { id: Shortcut.album, label: "Open the album", keys: "a" },
   Command { id: Shortcut.help, label: "Show this page", keys: "?" },
@@ -30,10 +31,16 @@ pub view Help(on.close) {
         "The frozen shadow is cut out, and laid in red on the profile, center on center. "
         "Your score is the area that both cover, out of the area that either covers."
       </li>
+      <li>
+        <strong>"Study the tumble. "</strong>
+        "While a cutout lies on the profile, wind a trial spin back and forth with its arc and axis, "
+        "and watch the pose and the outline in pencil. Only spins that you’ve thrown are marked and "
+        "scored. Use this spin sets the dials, ready to throw."
+      </li>
     </ol>
     <p>
       "Stars come at {star_scores[0]}%, {star_scores[1]}% and {star_scores[2]}%. "
-      "Any pose with the right shadow will do, and hints and extra throws cost nothing."
+      "Any pose with the right shadow will do, and hints, studies and extra throws cost nothing."
     </p>
     <shortcuts.Sheet class="keys" commands={@commands}/>
   </Panel>

@@ -10,4 +10,4 @@
 header { display: flex; align-items: center; justify-content: space-between }
 
 /* It's wide enough for the second tap of a finger. */
-.shield { position: fixed; z-index: 2; width: 4rem; height: 4rem; translate: -50% -50% }
+.shield { position: fixed; z-index: 2; width: 4rem; height: 4rem; margin: 0; translate: -50% -50% }

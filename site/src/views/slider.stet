@@ -4,34 +4,44 @@ import ../rules/dials { Dial }
 
 // One setting of the throw.
 pub view Slider(dial: Dial) {
-  live reading = dial.reading(game.aim)
+  <Scale
+    dial={dial}
+    label={dial.label}
+    reading={dial.reading(game.aim)}
+    on.set={game.set_dial(dial, value)}
+    on.nudge={game.nudge(dial, value)}
+  />
+}
 
+// A slider over a dial's range, with its reading and its buttons.
+pub view Scale(dial: Dial, label: Str, reading: Int, on.set: Int, on.nudge: Int, ...input) {
   <div class="dial">
-    <span class="name">{dial.label}</span>
-    <span class="reading">{dial.describe(@reading)}</span>
-    <Nudge dial={dial} step={-1}/>
-    <Nudge dial={dial} step={1}/>
+    <span class="name">{label}</span>
+    <span class="reading">{dial.describe(reading)}</span>
+    <Nudge label={label} step={-1} on.nudge={on.nudge(-1)}/>
+    <Nudge label={label} step={1} on.nudge={on.nudge(1)}/>
     <input
       type="range"
-      aria-label={dial.label}
-      aria-valuetext={dial.describe(@reading)}
+      aria-label={label}
+      aria-valuetext={dial.describe(reading)}
       min={dial.low}
       max={dial.high}
-      value={@reading}
-      on.input={game.set_dial(dial, value)}
+      value={reading}
+      on.input={on.set(value)}
+      ...
     />
   </div>
 }
 
 // Tab passes these by, since a keyboard has its arrow keys.
-view Nudge(dial: Dial, step: Int) {
+view Nudge(label: Str, step: Int, on.nudge) {
   live verb = if step > 0 { "Increase" } else { "Decrease" }
 
   <button
     class="ghost icon"
     tabindex="-1"
-    aria-label="{@verb} {dial.name}"
-    on.click={game.nudge(dial, step)}
+    aria-label="{@verb} {label.lower_ascii()}"
+    on.click={on.nudge()}
   >
     <Icon name={if step > 0 { icons.plus } else { icons.minus }}/>
   </button>

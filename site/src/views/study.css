@@ -1,0 +1,19 @@
+/* It doesn't slide in, since that would carry its click shield away from the click. */
+dialog.study { width: 56rem; animation: none }
+
+dl { display: flex; justify-content: center; gap: 0 2rem; margin: 0 0 0.75rem }
+dl div { display: flex; gap: 0 0.5rem; white-space: nowrap }
+dt { color: var(--faded); font: inherit }
+dd { margin: 0 }
+
+.pictures { display: flex; justify-content: center; gap: 0.5rem }
+figure { flex: 1; min-width: 0; max-width: 22rem; margin: 0 }
+svg { display: block; width: 100%; aspect-ratio: 1; border-radius: var(--radius); background: #0004 }
+figcaption { margin: 0; color: var(--faded); font-size: 0.92rem; font-style: italic; text-align: center }
+
+/* Graphite is dark on the paper, and shines on the ink. */
+.tracing svg { background: var(--paper) }
+.wanted { fill: var(--ink) }
+.hatch { stroke: #8b8f96; stroke-width: 0.6 }
+.sheen { stroke: #d9dbe0; stroke-width: 2.6; stroke-linejoin: round }
+.pencil { fill: none; stroke: #55595f; stroke-width: 1.1; stroke-linejoin: round }

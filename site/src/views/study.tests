@@ -1,0 +1,166 @@
+import test_tabs { BrowserTab, becomes_true, css, wait }
+import ../playing { choose, dial_values, open_quietly, throw_with_spin }
+import ../rules/throws { Throw }
+import ../watching { Scene, is_same_moment }
+
+with test_tabs
+
+fn is_open(tab: BrowserTab) -> Bool { tab.count(css("dialog.study")) == 1 }
+
+fn is_offered(tab: BrowserTab) -> Bool {
+  has_button = tab.is_visible("Study the tumble")
+  tab.press("s")
+  expect is_open(tab) == has_button
+  tab.press("escape")
+  has_button
+}
+
+fn shape(tab: BrowserTab, selector: Str) -> Text {
+  tab.attribute(css(selector), "d") else panic("it's a path")
+}
+
+// Every face of an object, with its color.
+fn faces(tab: BrowserTab, selector: Str) -> List<(Text, Text?)> {
+  expect tab.count(css("{selector} path")) > 5
+  List.filled_by(tab.count(css("{selector} path")), i => {
+    face = "{selector} path:nth-child({i + 1})"
+    (shape(tab, face), tab.attribute(css(face), "fill"))
+  })
+}
+
+fn fits(tab: BrowserTab) -> Bool {
+  expect shape(tab, ".wanted") == shape(tab, ".profile")
+  shape(tab, ".pencil") == shape(tab, ".wanted")
+}
+
+test "a study starts from its cutout, and leaves everything as it was" {
+  tab = open_quietly()
+  expect not is_offered(tab)
+  throw_with_spin(tab, 20)
+  tab.press("s")
+  expect tab.value("Trial spin") == "20" and shape(tab, ".pencil") == shape(tab, ".cutout")
+  expect not fits(tab)
+  tab.type("Trial spin", "-36")
+  expect fits(tab)
+  for key in ["t", "h", "escape"] { tab.press(key) }
+  expect not is_open(tab) and dial_values(tab) == "110 560 0 0 20"
+  expect tab.count(css(".cuttings li")) == 1
+  expect tab.is_visible("Throw") and tab.is_visible("Show me the pose")
+  tab.click("Study the tumble")
+  expect tab.value("Trial spin") == "20"
+  tab.type("Trial spin", "7")
+  tab.click("Close")
+  expect not is_open(tab) and dial_values(tab) == "110 560 0 0 20"
+  tab.click("Album")
+  expect tab.texts(css(".standing")).first() == "34%"
+}
+
+test "it's offered just while a cutout lies on the profile, even a stranger's" {
+  set_time_limit(120s)
+  tab = open_quietly()
+  tab.set_frame_rate(10)
+  throw_with_spin(tab, 20)
+  tab.type("Height", "260")
+  expect is_offered(tab)
+  throw_with_spin(tab, 20)
+  expect not is_offered(tab)
+  tab.click("Go back to cutout 1, 34%")
+  expect is_offered(tab)
+  tab.reload()
+  expect is_offered(tab)
+  tab.click("Album")
+  tab.click("Invite a stranger")
+  expect not is_offered(tab)
+  for count in 1..=2 {
+    tab.click("Throw")
+    while tab.count(css(".score")) == 0 {
+      expect not is_offered(tab)
+      wait(500ms)
+    }
+
+    expect tab.count(css(".cuttings li")) == count and not is_open(tab) and is_offered(tab)
+  }
+}
+
+test "it holds the cutout's arc and axis, wherever the dials have gone" {
+  scene =
+    Scene("The Llama", :chair, Throw { height: 130, reach: 520, swing: 50, tilt: -35, spin: -40 })
+  tab = scene.tab
+  throw_with_spin(tab, 10)
+  for dial in Dial.all { tab.type(dial.label, "{dial.high}") }
+  tab.press("s")
+  expect tab.texts(css(".study dl div"))
+    == ["Height 130 cm", "Reach 520 cm", "Swing 50° right", "Tilt 35° down"]
+  expect tab.value("Trial spin") == "10" and tab.count(css(".study input")) == 1
+  tab.type("Trial spin", "-40")
+  expect is_same_moment(scene.moment_of_solid(".mine"), scene.flight.throw.seconds_to_beam())
+}
+
+test "the arrows and the buttons move the trial spin by 1, wherever the focus is" {
+  tab = open_quietly()
+  throw_with_spin(tab, 20)
+  tab.press("s")
+  expect tab.is_focused("Trial spin")
+  for (key, spin) in [("right", "21"), ("up", "22"), ("left", "21"), ("down", "20")] {
+    tab.press(key)
+    expect tab.value("Trial spin") == spin
+  }
+
+  tab.double_click("Decrease trial spin")
+  tab.press("left")
+  tab.press_in("Close", "left")
+  expect tab.value("Trial spin") == "16"
+  for (end, button, key) in [("-120", "Decrease", "left"), ("120", "Increase", "right")] {
+    tab.type("Trial spin", end)
+    tab.click("{button} trial spin")
+    tab.press(key)
+    expect tab.value("Trial spin") == end
+  }
+
+  expect tab.value("Spin") == "20"
+}
+
+test "the pose and the outline keep up with a drag, and T and H do nothing after any click" {
+  tab = open_quietly()
+  throw_with_spin(tab, 20)
+  tab.press("s")
+  tab.hover("Trial spin")
+  tab.pointer_down()
+  var seen = Set<Text>()
+  for x in [50.0, 200.0, 500.0] {
+    tab.point_at("Trial spin", x, 12)
+    seen.add(shape(tab, ".pencil"))
+    seen.add(shape(tab, ".mine path:last-child"))
+  }
+
+  tab.pointer_up()
+  expect seen.size == 6
+  tab.click(css(".tracing"))
+  for key in ["t", "h", "escape"] { tab.press(key) }
+  expect tab.is_visible("Throw") and tab.is_visible("Show me the pose")
+}
+
+test "a double click on Study the tumble does what one click does" {
+  set_time_limit(120s)
+  tab = open_quietly()
+  throw_with_spin(tab, 20)
+  tab.type("Spin", "50")
+  uses_finger = each(false, true)
+  for (width, height) in [(390, 800), (667, 375), (800, 600), (1280, 800), (1900, 1000)] {
+    tab.resize(width, height)
+    button = tab.bounding_box("Study the tumble")
+    if uses_finger {
+      tab.tap("Study the tumble")
+      box = tab.bounding_box(css("dialog"))
+      (x, y) = (button.x + button.width / 2.0, button.y + button.height / 2.0)
+      tab.finger_down(css("dialog"), x - box.x, y - box.y)
+      tab.finger_up()
+    } else {
+      tab.double_click("Study the tumble")
+    }
+
+    expect is_open(tab) and tab.value("Trial spin") == "20" and tab.value("Spin") == "50"
+    tab.press("escape")
+    wait(1s)
+  }
+}
