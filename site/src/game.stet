@@ -29,6 +29,7 @@ var picked: Int? = none
 
 pub live model = Model(@commission.object.body())
 pub live plan = Flight(@model.body, @aim)
+pub live cutters_pose = Flight(@model.body, @commission.throw).pose_at_beam()
 pub live phase = @sitting.phase()
 pub live is_throwing = @phase != :finished
 pub live progress = @sitting.toss?.progress() else 0.0

@@ -2,7 +2,6 @@
 import ../drawing/paths { pixels_per_meter }
 import ../drawing/solid { LifeSize }
 import ../game
-import ../rules/flights { Flight }
 import ../rules/throws { beam_radius }
 
 const dot_count = 44
@@ -42,10 +41,8 @@ pub view Arc(on.grab: PointerEvent) {
 }
 
 view CuttersPose() {
-  live pose = Flight(game.model.body, game.commission.throw).pose_at_beam()
-
   <g class="cutters-pose">
-    <LifeSize model={game.model} pose={@pose}/>
+    <LifeSize model={game.model} pose={game.cutters_pose}/>
     <text y="-140">"the cutter’s pose"</text>
   </g>
 }

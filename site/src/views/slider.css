@@ -3,6 +3,20 @@
 .reading { margin-right: 0.2rem; font-variant-numeric: lining-nums; text-align: end; white-space: nowrap }
 input { grid-column: 1 / -1; width: 100%; min-width: 0; height: 1.5rem; margin: 0 }
 
+/* The thumb's center stops half its width from each end, and so do the marks. */
+.marks { position: relative; grid-column: 1 / -1; margin: 0 0.5rem; padding: 0; list-style: none; pointer-events: none }
+
+.marks li {
+  position: absolute;
+  top: -0.2rem;
+  width: 0.6rem;
+  height: 0.55rem;
+  margin: 0;
+  background: var(--paper);
+  clip-path: polygon(50% 0, 100% 100%, 0 100%);
+  translate: -50%;
+}
+
 button {
   width: 1.75rem;
   min-width: 0;
@@ -19,4 +33,5 @@ button {
   .dial { grid-template-columns: auto 1fr auto }
   .name, .reading { grid-area: 1 / 1 / 2 / 4; margin: 0 }
   input { grid-area: 2 / 2; height: 2rem }
+  .marks { grid-column: 2; top: -0.25rem }
 }

@@ -13,8 +13,8 @@ pub view Slider(dial: Dial) {
   />
 }
 
-// A slider over a dial's range, with its reading and its buttons.
-pub view Scale(dial: Dial, label: Str, reading: Int, on.set: Int, on.nudge: Int, ...input) {
+// A slider over a dial's range, with its reading and its buttons, and marks at some of its values.
+pub view Scale(dial: Dial, label: Str, reading: Int, marks: [Int] = [], on.set: Int, on.nudge: Int, ...input) {
   <div class="dial">
     <span class="name">{label}</span>
     <span class="reading">{dial.describe(reading)}</span>
@@ -30,6 +30,15 @@ pub view Scale(dial: Dial, label: Str, reading: Int, on.set: Int, on.nudge: Int,
       on.input={on.set(value)}
       ...
     />
+    if not marks.is_empty() {
+      <ul class="marks" aria-label="Marks on {label}">
+        for mark in marks {
+          <li style.left="{100.0 * F64(mark - dial.low) / F64(dial.high - dial.low)}%">
+            <span class="sr-only">{dial.describe(mark)}</span>
+          </li>
+        }
+      </ul>
+    }
   </div>
 }
 

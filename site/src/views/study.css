@@ -11,6 +11,9 @@ figure { flex: 1; min-width: 0; max-width: 22rem; margin: 0 }
 svg { display: block; width: 100%; aspect-ratio: 1; border-radius: var(--radius); background: #0004 }
 figcaption { margin: 0; color: var(--faded); font-size: 0.92rem; font-style: italic; text-align: center }
 
+.outcome { display: flex; align-items: center; justify-content: space-between; gap: 0.5rem }
+.outcome p { display: flex; align-items: center; gap: 0.5rem; margin: 0; font-size: 1.2rem; white-space: nowrap }
+
 /* Graphite is dark on the paper, and shines on the ink. */
 .tracing svg { background: var(--paper) }
 .wanted { fill: var(--ink) }

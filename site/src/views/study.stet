@@ -10,6 +10,7 @@ import ../rules/silhouettes { side }
 import ../rules/studies { Study }
 import ../rules/targets { Cutout }
 import ./panel { Panel }
+import ./rating { Stars }
 import ./slider { Scale }
 
 // The pictures are as wide as the sheet that outlines are cut from, so every one fits.
@@ -43,16 +44,29 @@ pub view StudyPanel(cutout: Cutout, on.close) {
     <div class="pictures">
       <Tracing outline={@preview.outline}/>
       <Posed class="mine" caption="Your pose" pose={@preview.pose}/>
+      if game.next_hint != :pose {
+        <Posed class="cutters" caption="The cutter’s pose" pose={game.cutters_pose}/>
+      }
     </div>
     <div class="winder">
       <Scale
         dial={:spin}
         label="Trial spin"
         reading={@study.trial.spin}
+        marks={@study.marks(game.sitting)}
         autofocus
         on.set={@study.wind(value)}
         on.nudge={nudge(value)}
       />
+    </div>
+    <div class="outcome">
+      <p role="status">
+        if @study.score(game.sitting) is some(score) {
+          "{score}% overlap" <Stars score={score}/>
+        } else {
+          "Not thrown yet"
+        }
+      </p>
     </div>
   </Panel>
 }

@@ -33,15 +33,19 @@ fn fits(tab: BrowserTab) -> Bool {
   shape(tab, ".pencil") == shape(tab, ".wanted")
 }
 
+fn outcome(tab: BrowserTab) -> Text { tab.texts(css(".outcome p")).join("") }
+
+fn marks(tab: BrowserTab) -> List<Text> { tab.texts(css(".marks li")) }
+
 test "a study starts from its cutout, and leaves everything as it was" {
   tab = open_quietly()
   expect not is_offered(tab)
   throw_with_spin(tab, 20)
   tab.press("s")
   expect tab.value("Trial spin") == "20" and shape(tab, ".pencil") == shape(tab, ".cutout")
-  expect not fits(tab)
+  expect not fits(tab) and outcome(tab) == "34% overlap"
   tab.type("Trial spin", "-36")
-  expect fits(tab)
+  expect fits(tab) and outcome(tab) == "Not thrown yet"
   for key in ["t", "h", "escape"] { tab.press(key) }
   expect not is_open(tab) and dial_values(tab) == "110 560 0 0 20"
   expect tab.count(css(".cuttings li")) == 1
@@ -163,4 +167,61 @@ test "a double click on Study the tumble does what one click does" {
     tab.press("escape")
     wait(1s)
   }
+}
+
+test "only the spins that were thrown with this very arc and axis are marked and scored" {
+  tab = open_quietly()
+  for spin in [20, -35, 20] { throw_with_spin(tab, spin) }
+  tab.type("Tilt", "30")
+  throw_with_spin(tab, -36)
+  tab.press("s")
+  expect marks(tab) == ["36 rpm back"] and outcome(tab) == "73% overlap"
+  tab.click("Close")
+  tab.click("Go back to cutout 2, 89%")
+  tab.press("s")
+  expect marks(tab) == ["35 rpm back", "20 rpm"]
+  expect outcome(tab) == "89% overlap" and tab.count(css(".study .won")) == 2
+  tab.type("Trial spin", "20")
+  expect outcome(tab) == "34% overlap"
+
+  // The best spin of all reads just as a poor one does.
+  screens = [-36, -100].map(spin => {
+    tab.type("Trial spin", "{spin}")
+    expect outcome(tab) == "Not thrown yet" and tab.count(css(".study .stars")) == 0
+    tab.texts(css(".study")).join("").replace("{-spin} rpm", "")
+  })
+
+  expect screens[0] == screens[1]
+}
+
+test "a press on the slider just above a mark goes to that mark's spin" {
+  set_time_limit(120s)
+  tab = open_quietly()
+  tab.resize(each(667, 1280), 800)
+  spins = [-119, -35, 20, 118]
+  for spin in spins { throw_with_spin(tab, spin) }
+  tab.press("s")
+  slider = tab.bounding_box("Trial spin")
+  for i, mark in tab.bounding_boxes(css(".marks li")) {
+    tab.type("Trial spin", "60")
+    tab.point_at("Trial spin", mark.x + mark.width / 2.0 - slider.x, slider.height / 2.0)
+    tab.pointer_down()
+    tab.pointer_up()
+    expect tab.value("Trial spin") == "{spins[i]}"
+  }
+}
+
+test "the cutter's pose is shown once its hint is taken, and not after a reload" {
+  tab = open_quietly()
+  throw_with_spin(tab, -33)
+  tab.press("s")
+  expect tab.count(css(".cutters")) == 0
+  tab.press("escape")
+  tab.click("Show me the pose")
+  tab.press("s")
+  expect faces(tab, ".cutters") == faces(tab, ".cutters-pose")
+  tab.reload()
+  tab.press("s")
+  expect tab.value("Trial spin") == "-33" and outcome(tab) == "73% overlap"
+  expect tab.count(css(".cutters")) == 0
 }
