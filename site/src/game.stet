@@ -7,6 +7,7 @@ import ./rules/flights { Flight }
 import ./rules/geometry { Point }
 import ./rules/hints { Hint }
 import ./rules/sittings { Sitting }
+import ./rules/studies { Study }
 import ./rules/throws { Throw }
 import ./shelf
 
@@ -69,6 +70,8 @@ pub fn pick_up(place: Int) {
   @picked = place
   @aim = @cutouts[place].throw
 }
+
+pub fn use_trial(study: Study) { @aim = study.trial }
 
 pub fn throw_or_skip() {
   // In a small window, reaching the dials may have scrolled the room away.

@@ -61,7 +61,13 @@ view ThrowButton() {
     game.throw_or_skip()
   }
 
-  <button class="primary throw" on.click={press(event)}>
+  // Use this spin moves the focus here, and an Enter that's still held from that mustn't throw.
+  <button
+    id="throw"
+    class="primary throw"
+    on.click={press(event)}
+    on.keydown.enter={if event.repeat { event.prevent_default() }}
+  >
     if game.is_throwing { "Skip ahead" } else { "Throw" }
   </button>
 }

@@ -22,6 +22,12 @@ pub view StudyPanel(cutout: Cutout, on.close) {
 
   fn nudge(step: Int) { @study.wind(@study.trial.spin + step) }
 
+  fn use_spin() {
+    game.use_trial(@study)
+    on.close()
+    Window.focus("throw")
+  }
+
   // The arrows work wherever the focus is, such as on a button that has just been clicked.
   fn press(event: KeyEvent) {
     if event.alt or event.ctrl or event.meta { return }
@@ -67,6 +73,7 @@ pub view StudyPanel(cutout: Cutout, on.close) {
           "Not thrown yet"
         }
       </p>
+      <button class="primary" on.click={use_spin()}>"Use this spin"</button>
     </div>
   </Panel>
 }

@@ -1,7 +1,7 @@
 import test_tabs { BrowserTab, becomes_true, css, wait }
 import ../playing { choose, dial_values, open_quietly, throw_with_spin }
 import ../rules/throws { Throw }
-import ../watching { Scene, is_same_moment }
+import ../watching { Scene, is_same_moment, points_of }
 
 with test_tabs
 
@@ -224,4 +224,116 @@ test "the cutter's pose is shown once its hint is taken, and not after a reload"
   tab.press("s")
   expect tab.value("Trial spin") == "-33" and outcome(tab) == "73% overlap"
   expect tab.count(css(".cutters")) == 0
+}
+
+test "Use this spin sets all five dials, and leaves the throwing to the player" {
+  set_time_limit(120s)
+  tab = open_quietly()
+  tab.set_frame_rate(10)
+  throw_with_spin(tab, -33)
+  laid = shape(tab, ".cutout")
+  for (dial, value) in [("Height", "140"), ("Reach", "500"), ("Swing", "9"), ("Tilt", "30")] {
+    tab.type(dial, value)
+  }
+
+  tab.click("Study the tumble")
+  expect tab.texts(css(".study dd")) == ["110 cm", "560 cm", "0°", "0°"]
+  tab.type("Trial spin", "-35")
+  tab.double_click("Use this spin")
+  always(() => tab.count(css(".flash, .shadow")) == 0, () => wait(2s))
+  expect not is_open(tab) and tab.is_focused("Throw") and dial_values(tab) == "110 560 0 0 -35"
+  expect shape(tab, ".cutout") == laid and tab.texts(css(".score")) == ["73% overlap"]
+  tab.press("enter")
+  expect becomes_true(2s, () => tab.count(css(".flash")) == 1)
+  expect becomes_true(1s, () => tab.count(css(".flash")) == 0)
+  always(() => tab.count(css(".flash")) == 0, () => wait(4s))
+  expect tab.texts(css(".cuttings li span")) == ["89%", "73%"]
+}
+
+type Press = double_click | double_tap | held_enter | held_space
+
+test "Use this spin doesn't throw or move a dial further, however it's pressed" {
+  set_time_limit(120s)
+  tab = open_quietly()
+  throw_with_spin(tab, 20)
+  press = each(Press.double_click, :double_tap, :held_enter, :held_space)
+  for i, (width, height) in [(390, 800), (667, 375), (1280, 800)] {
+    tab.resize(width, height)
+    tab.press("s")
+    tab.type("Trial spin", "{i}")
+    box = tab.bounding_box("Use this spin")
+    match press {
+      :double_click => tab.double_click("Use this spin")
+      :double_tap => {
+        tab.tap("Use this spin")
+        tab.finger_down(
+          css("html"),
+          box.x + box.width / 2.0,
+          box.y + box.height / 2.0 - tab.bounding_box(css("html")).y,
+        )
+        tab.finger_up()
+      }
+      :held_enter | :held_space => {
+        key = if press == :held_enter { "enter" } else { "space" }
+        tab.focus("Use this spin")
+        tab.key_down(key)
+        tab.key_repeat(key)
+        tab.key_up(key)
+      }
+    }
+
+    expect not is_open(tab) and tab.is_focused("Throw") and dial_values(tab) == "110 560 0 0 {i}"
+    wait(1s)
+  }
+}
+
+// Uses the trial spin and throws it, and checks that the flash and the cutout are as they were
+// shown.
+fn throw_trial(tab: BrowserTab) {
+  (pose, outline) = (faces(tab, ".mine"), shape(tab, ".pencil"))
+  tab.click("Use this spin")
+  tab.set_frame_rate(10)
+  tab.click("Throw")
+  expect becomes_true(5s, () => tab.count(css(".flash")) == 1)
+  expect faces(tab, ".object") == pose
+  tab.click("Skip ahead")
+  expect shape(tab, ".cutout") == outline
+}
+
+test "The Garden Gnome's spin can be found by eye" {
+  set_time_limit(120s)
+  tab = open_quietly()
+  choose(tab, "The Garden Gnome")
+  for _ in 0..2 { tab.press("h") }
+  throw_with_spin(tab, 20)
+  expect dial_values(tab) == "240 325 -60 -45 20" and tab.texts(css(".score")) == ["20% overlap"]
+  tab.press("s")
+  tab.type("Trial spin", "49")
+  expect not fits(tab) and faces(tab, ".mine") != faces(tab, ".cutters")
+  tab.press("right")
+  expect fits(tab) and faces(tab, ".mine") == faces(tab, ".cutters")
+  expect tab.texts(css(".tally")) == ["0 of 36 stars"]
+  throw_trial(tab)
+  expect tab.texts(css(".score")) == ["100% overlap"]
+  expect tab.texts(css(".tally")) == ["3 of 36 stars"]
+}
+
+fn height_of(tab: BrowserTab, selector: Str) -> F64 {
+  [top, .., bottom] = points_of(tab, selector).map(at => at.y).sorted() else panic("it has points")
+  bottom - top
+}
+
+test "the part of a trial's shadow that's outside the light is lost, as its cutout's is" {
+  set_time_limit(120s)
+  tab = open_quietly()
+  tab.type("Height", "208")
+  throw_with_spin(tab, 20)
+  expect tab.texts(css(".score")) == ["21% overlap"]
+  tab.press("s")
+  tab.type("Trial spin", "-26")
+
+  // The boot points up, almost as it does in the profile, but its toe has gone.
+  expect height_of(tab, ".pencil") < height_of(tab, ".wanted") / 2.0
+  throw_trial(tab)
+  expect tab.texts(css(".score")) == ["33% overlap"]
 }
