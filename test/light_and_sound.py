@@ -44,6 +44,24 @@ window.roomBrightness = async jpeg => {
   return colors.reduce((sum, color) => sum + color, 0) / colors.length;
 };
 
+// For each of 200 points round the shadow's edge, how far the gray varies within 3 pixels of it in
+// a picture of the window, and whether the object is in front of it there.
+window.edgeContrasts = async png => {
+  const file = new Blob([Uint8Array.from(atob(png), it => it.charCodeAt())]);
+  const pen = new OffscreenCanvas(innerWidth, innerHeight).getContext("2d");
+  pen.drawImage(await createImageBitmap(file), 0, 0);
+  const edge = document.querySelector(".edge path");
+  const faces = [...document.querySelectorAll(".object path")];
+  return Array.from({length: 200}, (_, i) => {
+    const {x, y} = edge.getPointAtLength(edge.getTotalLength() * i / 200);
+    const at = new DOMPoint(x, y).matrixTransform(edge.getScreenCTM());
+    const colors = pen.getImageData(Math.round(at.x) - 3, Math.round(at.y) - 3, 6, 6).data;
+    const grays = Array.from({length: 36}, (_, n) => (colors[4 * n] + colors[4 * n + 1] + colors[4 * n + 2]) / 3);
+    const isBehind = faces.some(it => it.isPointInFill(at.matrixTransform(it.getScreenCTM().inverse())));
+    return [Math.max(...grays) - Math.min(...grays), isBehind];
+  });
+};
+
 window.tones = 0;
 const start = AudioScheduledSourceNode.prototype.start;
 AudioScheduledSourceNode.prototype.start = function (...when) {
@@ -205,6 +223,35 @@ class Light(PageTest):
     def test_a_miss_never_brightens_it(self):
         self.set_dial("Height", 260)
         self.assertEqual(self.flashes_after("Throw", THROW_MS), 0)
+
+    def test_the_shadows_edge_stands_out_all_the_way_round_while_the_flash_holds(self):
+        self.send("Emulation.setDeviceMetricsOverride",
+                  width=1280, height=800, deviceScaleFactor=1, mobile=False)
+        self.set_dial("Spin", -33)
+        self.click("Throw")
+        self.play(1280)
+        for _ in range(2):
+            picture = self.send("Page.captureScreenshot")["data"]
+            points = self.js(f"edgeContrasts('{picture}')")
+            self.assertGreater(sum(is_behind for _, is_behind in points), 30)
+            self.assertGreater(min(contrast for contrast, _ in points), 170)
+            self.play(320)
+
+
+class Study(PageTest):
+    def test_studying_is_silent(self):
+        self.click("Throw")
+        self.click("Skip ahead")
+        self.assertNotEqual(self.take_tones(), 0)
+        for closer in ["Close", "Use this spin"]:
+            self.click("Study the tumble")
+            for spin in [-120, -36, 20, 120]:
+                self.set_dial("Trial spin", spin)
+                self.play(FRAME_MS)
+            self.click("Increase trial spin")
+            self.click(closer)
+            self.play(400)
+            self.assertEqual(self.take_tones(), 0)
 
 
 class Opening(PageTest):

@@ -53,10 +53,15 @@ view Page() {
           <Stage/>
           <Portrait/>
           if game.laid is not none {
-            <button class="open-study" on.click={
-              panel.note_click(event, opens_panel: true)
-              @studied = game.laid
-            }>"Study the tumble"</button>
+            <button
+              class="open-study"
+              on.click={
+                panel.note_click(event, opens_panel: true)
+                @studied = game.laid
+              }
+            >
+              "Study the tumble"
+            </button>
           }
         </div>
       </div>

@@ -218,6 +218,17 @@ test "a cutout is cut where the shadow froze, and sets off from the hole that it
   expect is_same_place(place_of(tab, ".cutout"), place_of(tab, ".hole"))
 }
 
+test "while the flash holds, the shadow's edge is traced where it lies, in the cutout's shape" {
+  tab = open_quietly()
+  tab.type("Height", "150")
+  tab.click("Throw")
+  expect becomes_true(3s, () => tab.count(css(".flash")) == 1)
+  expect is_same_place(place_of(tab, ".bright-line"), place_of(tab, ".shadow.frozen"))
+  edge = tab.attribute(css(".bright-line"), "d")
+  tab.click("Skip ahead")
+  expect tab.attribute(css(".cutout"), "d") == edge
+}
+
 fn place_of(tab: BrowserTab, selector: Str) -> [F64; 4] {
   box = tab.bounding_box(css(selector))
   [box.x, box.y, box.width, box.height]

@@ -42,6 +42,7 @@ pub view Panel(title: Str, is_wide: Bool = false, children: view(), on.close, ..
 // that's in a panel does the same for the click that opened it.
 pub view ClickShield(is_in_panel: Bool = false) {
   click = @last_click else return
+
   if click.opens_panel != is_in_panel { return }
 
   <div

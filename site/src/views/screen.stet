@@ -44,3 +44,14 @@ view CastShadow(toss: Toss) {
 
   <path class="shadow" class.frozen={@is_frozen} clip-path="url(#lit)" d={@path}/>
 }
+
+// The edge of the frozen shadow, to be drawn over whatever stands in front of it.
+pub view ShadowsEdge() {
+  cutout = game.sitting.pending else return
+  path = paths.polygons(cutout.outline.loops)
+
+  <g class="edge" transform={paths.translation(cutout.place)}>
+    <path class="dark-line" d={path}/>
+    <path class="bright-line" d={path}/>
+  </g>
+}

@@ -14,7 +14,15 @@ pub view Slider(dial: Dial) {
 }
 
 // A slider over a dial's range, with its reading and its buttons, and marks at some of its values.
-pub view Scale(dial: Dial, label: Str, reading: Int, marks: [Int] = [], on.set: Int, on.nudge: Int, ...input) {
+pub view Scale(
+  dial: Dial,
+  label: Str,
+  reading: Int,
+  marks: [Int] = [],
+  on.set: Int,
+  on.nudge: Int,
+  ...input,
+) {
   <div class="dial">
     <span class="name">{label}</span>
     <span class="reading">{dial.describe(reading)}</span>

@@ -1,5 +1,8 @@
 .stage { display: block; width: 100%; overflow: visible; user-select: none }
 .object { pointer-events: none }
+
+/* The flash shines through it, so that its shadow shows. */
+.object.caught { opacity: 0.75 }
 .rays { fill: #ffe9b0; opacity: 0.16 }
 .flash { opacity: 0; pointer-events: none }
 

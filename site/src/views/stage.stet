@@ -6,11 +6,14 @@ import ../rules/geometry { Point, Pose, Rotation, xy, xyz }
 import ../rules/throws { hand }
 import ./arc { Arc }
 import ./scenery { Cushions, Hand, Lantern }
-import ./screen { Screen }
+import ./screen { Screen, ShadowsEdge }
 
 const width = 900.0
 const height = 500.0
 const held: Pose = Pose { turn: Rotation.identity(), at: xyz(hand.x, hand.y, 0) }
+
+// The screen is farther away than the throw, so it appears a little higher.
+const on_screen = "translate(0 -20)"
 
 // The press that took hold of the knob, and where the knob was then.
 data Grip { pointer: Int, pressed_at: Point, peak: Point }
@@ -56,16 +59,16 @@ pub view Stage() {
       </radialGradient>
     </defs>
     if @is_flashing { <circle class="flash" cy="-20" r="620" fill="url(#halo)"/> }
-    // The screen is farther away than the throw, so it appears a little higher.
-    <g transform="translate(0 -20)"><Screen/></g>
+    <g transform={on_screen}><Screen/></g>
     <path class="rays" d="M0 212L-115 85A156 156 0 0 0 115 85z"/>
     <g transform={paths.translation(hand + xy(0, @underside))}>
       <Hand has_let_go={game.is_throwing}/>
     </g>
     if not game.is_throwing { <Arc on.grab={grab(value)}/> }
-    <g class="object" class.held={not game.is_throwing}>
+    <g class="object" class.held={not game.is_throwing} class.caught={@is_flashing}>
       <LifeSize model={game.model} pose={@pose}/>
     </g>
+    if @is_flashing { <g transform={on_screen}><ShadowsEdge/></g> }
     <Cushions/>
     <Lantern is_flashing={@is_flashing}/>
   </svg>

@@ -47,11 +47,12 @@ table Sign | selector: Str {
   halo     | ".flash"
   glare    | ".glare.flashing"
   lantern  | "g.flashing"
+  edge     | ".edge"
   scissors | ".scissors"
   cutout   | ".cutout"
 }
 
-const one_throw: List<Text> = ["", "halo glare lantern", "", "scissors", "cutout"]
+const one_throw: List<Text> = ["", "halo glare lantern edge", "", "scissors", "cutout"]
 
 fn signs(tab: BrowserTab) -> Text {
   Sign.all.flat_map(sign => List<Text>.filled(tab.count(css(sign.selector)), sign.name)).join(" ")
