@@ -61,13 +61,7 @@ view ThrowButton() {
     game.throw_or_skip()
   }
 
-  // Use this spin moves the focus here, and an Enter that's still held from that mustn't throw.
-  <button
-    id="throw"
-    class="primary throw"
-    on.click={press(event)}
-    on.keydown.enter={if event.repeat { event.prevent_default() }}
-  >
+  <button id="throw" class="primary throw" on.click={press(event)}>
     if game.is_throwing { "Skip ahead" } else { "Throw" }
   </button>
 }
