@@ -32,7 +32,7 @@ h2 {
   text-transform: uppercase;
 }
 
-/* In a narrow window the Throw button is pinned to the bottom, where it mustn't hide the focus. */
-@media (max-width: 44rem) {
+/* In a small window the Throw button is pinned to the bottom, where it mustn't hide the focus. */
+@media (max-width: 44rem), (min-width: 35rem) and (max-height: 30rem) {
   :root { scroll-padding-bottom: 5rem }
 }

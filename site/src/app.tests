@@ -116,10 +116,10 @@ test "the page fits a phone, a tablet and a laptop" {
   }
 }
 
-test "on a phone, throwing brings the room back into sight" {
+test "in a small square window, throwing brings the room back into sight" {
   tab = open_tab("/")
-  tab.resize(390, 700)
-  tab.focus("Pirouette")
+  tab.resize(520, 520)
+  tab.focus("Show me the pose")
   expect tab.bounding_box(css(".room")).y < 0.0
   tab.click("Throw")
   expect becomes_true(1s, () => tab.bounding_box(css(".room")).y > -1.0)
@@ -135,11 +135,11 @@ fn is_in_sight(tab: BrowserTab, selector: Str, height: Int) -> Bool {
 
 test "the T key brings the light back into sight, as the button does" {
   tab = open_quietly()
-  tab.resize(390, 700)
+  tab.resize(520, 520)
   tab.scroll_by(css("h1"), 0, 2000)
-  expect not is_in_sight(tab, ".glare", 700)
+  expect not is_in_sight(tab, ".glare", 520)
   tab.press("t")
-  expect becomes_true(1s, () => is_in_sight(tab, ".glare", 700))
+  expect becomes_true(1s, () => is_in_sight(tab, ".glare", 520))
 }
 
 test "a throw can be watched on a phone that's held sideways" {
@@ -159,6 +159,7 @@ test "however it's thrown, in a window of any shape, the light and the profile a
     for uses_key in [false, true] {
       tab.focus("Sound")
       tab.focus("Pirouette")
+      tab.focus("Show me the pose")
       if uses_key { tab.press("t") } else { tab.click("Throw") }
       expect becomes_true(1s, () => {
         is_in_sight(tab, ".glare", height) and is_in_sight(tab, ".profile", height)

@@ -1,11 +1,19 @@
 // Steps that the page's tests share.
-import test_tabs { BrowserTab, css, open_tab }
+import test_tabs { BrowserTab, css, open_blank_tab, open_tab }
 import ./rules/dials { Dial }
 
 // With the sound off, a test can stay in the simulated browser, which is much quicker.
 pub fn open_quietly() -> BrowserTab {
   tab = open_tab("/")
   tab.store(:local, "sound", "false")
+  tab
+}
+
+pub fn open_phone(width: Int, height: Int) -> BrowserTab {
+  tab = open_blank_tab()
+  tab.add_touch_screen()
+  tab.resize(width, height)
+  tab.visit("/")
   tab
 }
 

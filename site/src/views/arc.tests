@@ -1,5 +1,5 @@
-import test_tabs { BrowserTab, css, open_blank_tab }
-import ../playing { dial_values, open_quietly }
+import test_tabs { BrowserTab, css }
+import ../playing { dial_values, open_phone, open_quietly }
 import ../watching { each_scene, is_same_moment }
 
 with test_tabs
@@ -36,21 +36,13 @@ test "each ghost is turned as the object will be when it gets there" {
   expect is_same_moment(scene.moment_of_solid(".ghost-pose:nth-of-type(2)"), at_beam * 0.66)
 }
 
-fn open_phone(width: Int, height: Int) -> BrowserTab {
-  tab = open_blank_tab()
-  tab.add_touch_screen()
-  tab.resize(width, height)
-  tab.visit("/")
-  tab
-}
-
 // Swipes up from a point of the stage, and says whether the page scrolled.
 fn swipe_scrolls(tab: BrowserTab, x: F64, y: F64) -> Bool {
   tab.finger_down(css(".stage"), x, y)
-  top = tab.bounding_box(css(".stage")).y
+  top = tab.bounding_box(css(".bench")).y
   tab.finger_move(css(".stage"), x, y - 72.0)
   tab.finger_up()
-  tab.bounding_box(css(".stage")).y < top
+  tab.bounding_box(css(".bench")).y < top
 }
 
 test "a finger on the wallpaper scrolls the page, and one on the knob drags it" {

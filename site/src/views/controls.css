@@ -27,7 +27,22 @@ section {
   .stand { grid-area: globe; justify-self: center; width: min(100%, 12rem); margin: 0 }
 }
 
-@media (max-width: 44rem) {
-  section { margin-block: 0.6rem; padding-inline: 0.75rem; border: 0 }
-  .throw { position: fixed; inset: auto 0.75rem 0.6rem; z-index: 1; box-shadow: 0 0 12px 10px var(--night) }
+/* On a phone these take their places in the bench's own grid, so that all five dials fit at once. */
+@media (max-width: 44rem), (min-width: 35rem) and (max-height: 30rem) {
+  .controls { display: contents }
+  .arc { grid-area: arc }
+  .spin { grid-area: spin; margin-top: 0 }
+  .axis { grid-area: axis }
+  .stand { grid-area: globe; justify-self: center; width: 11rem; margin: 0.5rem 0 }
+  section { gap: 0; margin-block: 0.3rem; padding-inline: 0.75rem; border: 0 }
+  h2 { position: absolute; clip-path: inset(50%) }
+  .note { font-size: 0.85rem }
+
+  .throw {
+    position: fixed;
+    inset: auto 0.75rem 0.5rem calc(var(--room-width, 0px) + 0.75rem);
+    z-index: 1;
+    min-height: 2.9rem;
+    box-shadow: 0 0.25rem 0 0.75rem var(--night);
+  }
 }

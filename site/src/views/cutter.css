@@ -14,8 +14,8 @@ button { padding-inline: 0.6rem }
   .cutter { align-self: start }
 }
 
-@media (max-width: 44rem) {
-  .cutter { order: -1; gap: 0.2rem; padding: 0.6rem 0.75rem; border-bottom: 1px solid var(--seam) }
+@media (max-width: 44rem), (min-width: 35rem) and (max-height: 30rem) {
+  .cutter { grid-area: cutter; gap: 0.2rem; padding: 0.5rem 0.75rem; border-block: 1px solid var(--seam) }
   .verdict { min-height: 3.4rem }
   .score strong { font-size: 1.35rem }
 }

@@ -3,12 +3,21 @@ import ../playing { dial_values, open_quietly }
 
 with test_tabs
 
-test "a double click in the album doesn't move the slider beneath it" {
-  (title, x) = each(("The Windfall Plum", 120.0), ("The Cold Shoulder", 77.0))
+// Opens the album on a phone, and points at a profile where it covers a slider.
+fn point_through_album(title: Str, dial: Str) -> BrowserTab {
   tab = open_quietly()
   tab.resize(390, 800)
+  slider = tab.bounding_box(dial)
   tab.click("Album")
-  tab.point_at(css(".entry", showing: title), x, 190)
+  entry = tab.bounding_box(css(".entry", showing: title))
+  (x, y) = (slider.x + slider.width * 0.75, slider.y + slider.height / 2.0)
+  tab.point_at(css(".entry", showing: title), x - entry.x, y - entry.y)
+  tab
+}
+
+test "a double click in the album doesn't move the slider beneath it" {
+  (title, dial) = each(("The Windfall Plum", "Tilt"), ("The Cold Shoulder", "Spin"))
+  tab = point_through_album(title, dial)
   tab.double_click(css(".entry", showing: title))
   expect tab.texts(css(".caption")) == [title] and dial_values(tab) == "110 560 0 0 20"
 }
@@ -48,9 +57,9 @@ fn press(tab: BrowserTab, while_down: fn()) {
 }
 
 test "a double click that closes a panel does what one click does, whatever lies beneath it" {
-  set_time_limit(120s)
+  set_time_limit(240s)
   (opener, width, height) =
-    each(("Album", 390, 1000), ("Album", 1280, 800), ("How to play", 1280, 800))
+    each(("Album", 390, 1200), ("Album", 1280, 800), ("How to play", 1280, 2200))
   tab = open_quietly()
   tab.resize(width, height)
   var closings = 0
@@ -79,12 +88,9 @@ test "a double click on a panel's own button moves no dial, and gives the focus 
 }
 
 test "the slider beneath a click in the album can be pressed half a second later" {
-  tab = open_quietly()
-  tab.resize(390, 800)
-  tab.click("Album")
-  tab.point_at(css(".entry", showing: "The Windfall Plum"), 120, 190)
+  tab = point_through_album("The Cold Shoulder", "Spin")
   press(tab, () => {})
   wait(500ms)
   press(tab, () => {})
-  expect dial_values(tab) == "110 560 0 0 81"
+  expect dial_values(tab) == "110 560 0 0 71"
 }

@@ -23,6 +23,22 @@ pub view Scale(
   on.nudge: Int,
   ...input,
 ) {
+  // The browser moves a slider as soon as a finger lands on it, though that may be to scroll the
+  // page. So that first move waits until the finger lifts, unless a drag overtakes it.
+  var is_landing = false
+  var landed_on: Int? = none
+
+  fn slide(value: Int) {
+    @landed_on = if @is_landing { some(value) } else { none }
+    if not @is_landing { on.set(value) }
+    @is_landing = false
+  }
+
+  fn lift(is_tap: Bool) {
+    @is_landing = false
+    if @landed_on.take() is some(value) and is_tap { on.set(value) }
+  }
+
   <div class="dial">
     <span class="name">{label}</span>
     <span class="reading">{dial.describe(reading)}</span>
@@ -35,7 +51,10 @@ pub view Scale(
       min={dial.low}
       max={dial.high}
       value={reading}
-      on.input={on.set(value)}
+      on.input={slide(value)}
+      on.pointerdown={@is_landing = event.touch}
+      on.pointerup={lift(true)}
+      on.pointercancel={lift(false)}
       ...
     />
     if not marks.is_empty() {

@@ -1,0 +1,84 @@
+// What's in sight on a phone, upright or sideways.
+import test_tabs { BoundingBox, BrowserTab, css }
+import ./playing { dial_values, open_phone }
+import ./rules/dials { Dial }
+
+with test_tabs
+
+data Phone { tab: BrowserTab, width: F64, height: F64 }
+
+fn each_phone() -> Phone {
+  (width, height) = each((390, 800), (667, 375))
+  Phone { tab: open_phone(width, height), width: F64(width), height: F64(height) }
+}
+
+fn Phone.holds(self, box: BoundingBox) -> Bool {
+  box.x >= 0.0 and box.y >= 0.0 and box.x + box.width <= @width and box.y + box.height <= @height
+}
+
+// Whether all of these are wholly in the window, and clear of each other.
+fn Phone.shows(self, targets: [Text]) -> Bool {
+  boxes = targets.map(target => @tab.bounding_box(target))
+  boxes.all(box => @holds(box) and boxes.count(other => other.overlaps(box)) == 1)
+}
+
+test "the first screen has the stage, and each dial is worked in sight of the profile and Throw" {
+  set_time_limit(120s)
+  phone = each_phone()
+  tab = phone.tab
+  expect phone.shows([css(".stage"), css(".profile"), "Throw"] + Dial.all.map(dial => dial.label))
+  for dial in Dial.all {
+    before = tab.value(dial.label)
+    tab.finger_down(dial.label, 20, 16)
+    tab.finger_move(dial.label, 70, 16)
+    tab.finger_up()
+    expect tab.value(dial.label) != before
+    tab.tap("Decrease {dial.name}")
+    expect phone.shows([css(".portrait"), "Throw", css(".dial", showing: dial.label)])
+  }
+
+  expect tab.bounding_box(css("h1")).y >= 0.0
+}
+
+test "the room and Throw stay in sight as the bench scrolls, and no dial is hidden with the focus" {
+  set_time_limit(120s)
+  phone = each_phone()
+  tab = phone.tab
+  bench = tab.bounding_box(css(".bench"))
+  tab.tap("Throw")
+  tab.tap("Skip ahead")
+  expect tab.bounding_box(css(".bench")).y == bench.y
+  for dial in Dial.all {
+    tab.scroll_by(css(".stage"), 0, 2000)
+    expect phone.shows([css(".stage"), css(".profile"), css(".globe"), "Throw", "Study the tumble"])
+    tab.focus(dial.label)
+    expect phone.shows([css(".stage"), css(".profile"), "Throw", css(".dial", showing: dial.label)])
+  }
+}
+
+test "a swipe up from the profile or from a dial scrolls the page, and changes no dial" {
+  set_time_limit(120s)
+  tab = each_phone().tab
+  for target in [css(".portrait"), "Reach", "Tilt", "Spin"] {
+    top = tab.bounding_box(css(".bench")).y
+    tab.finger_down(target, 10, 16)
+    tab.finger_move(target, 10, -70)
+    tab.finger_up()
+    expect tab.bounding_box(css(".bench")).y < top and dial_values(tab) == "110 560 0 0 20"
+    tab.scroll_by(css(".stage"), 0, -2000)
+  }
+}
+
+test "a tap on a slider sets it, and a drag moves it before the finger lifts" {
+  tab = open_phone(390, 800)
+  width = tab.bounding_box("Spin").width
+  tab.finger_down("Spin", 2, 16)
+  expect tab.texts(css(".spin .reading")) == ["20 rpm"]
+  tab.finger_up()
+  expect tab.texts(css(".spin .reading")) == ["120 rpm back"] and tab.value("Spin") == "-120"
+  tab.finger_down("Spin", 40, 16)
+  tab.finger_move("Spin", width, 16)
+  expect tab.texts(css(".spin .reading")) == ["120 rpm"]
+  tab.finger_up()
+  expect tab.value("Spin") == "120"
+}
