@@ -82,3 +82,28 @@ test "a tap on a slider sets it, and a drag moves it before the finger lifts" {
   tab.finger_up()
   expect tab.value("Spin") == "120"
 }
+
+test "the whole study is in sight at once, whether or not its spin has been thrown" {
+  set_time_limit(120s)
+  phone = each_phone()
+  tab = phone.tab
+  for label in ["Show me the pose", "Copy the arc and axis", "Copy the whole throw"] {
+    tab.tap(label)
+  }
+
+  for (dial, value) in [("Swing", "90"), ("Tilt", "-90")] { tab.type(dial, value) }
+  for label in ["Throw", "Skip ahead", "Study the tumble"] { tab.tap(label) }
+  parts = [".study h2", ".study dl", ".tracing", ".mine", ".cutters", ".winder", ".outcome p"]
+  for spin in ["-36", "-120"] {
+    tab.type("Trial spin", spin)
+    expect phone.shows(parts.map(part => css(part)) + ["Use this spin", "Close"])
+    expect tab.bounding_box(css(".mine")).y == tab.bounding_box(css(".cutters")).y
+    expect not tab.overflows_horizontally(css(".study, .study dl, .outcome"))
+  }
+
+  close = tab.bounding_box("Close")
+  tab.scroll_by(css(".tracing"), 0, 500)
+  expect tab.bounding_box("Close") == close
+  tab.tap("Close")
+  expect tab.count(css("dialog")) == 0
+}
