@@ -123,9 +123,11 @@ test "no control but Throw changes what's saved" {
   tab.store(:local, "album", `{"bests": {"The Llama": {"throw": {}, "score": 80}}}`)
   for spin in [20, -36] { throw_with_spin(tab, spin) }
   before = saved_album(tab)
-  expect before.all(text => text is not none) and button_names(tab).size >= 21
+  expect before.all(text => text is not none) and button_names(tab).size >= 22
   for dial in Dial.all { tab.type(dial.label, "{dial.reading(Throw {}) + 1}") }
-  for name in reverse button_names(tab) {
+
+  // Next profile goes last, since it takes away the cutouts and their study.
+  for name in button_names(tab).reversed().sorted_by(other => other == "Next profile") {
     if name == "Throw" { continue }
     tab.click(name)
     if tab.is_visible("Close") { tab.click("Close") }
@@ -140,6 +142,29 @@ test "no control but Throw changes what's saved" {
   tab.click("Album")
   expect saved_album(tab) == before
   expect tab.texts(css(".standing")).filter(text => text != "Not tried") == ["100%", "80%"]
+}
+
+test "studying saves nothing, even at a spin that would earn three stars" {
+  tab = open_quietly()
+  throw_with_spin(tab, 20)
+  before = saved_album(tab)
+  expect before.map(text => text is not none) == [true, false, false]
+  for closer in ["Close", "Use this spin"] {
+    tab.press("s")
+    always(
+      () => tab.count(css(".flash, .flashing, .shadow")) == 0,
+      () => {
+        for spin in ["-120", "120", "-36"] { tab.type("Trial spin", spin) }
+        tab.click(closer)
+        wait(2s)
+      },
+    )
+
+    expect saved_album(tab) == before and tab.count(css(".cuttings li")) == 1
+  }
+
+  tab.reload()
+  expect tab.texts(css(".tally")) == ["0 of 36 stars"] and tab.value("Spin") == "20"
 }
 
 fn saved_album(tab: BrowserTab) -> List<Text?> {

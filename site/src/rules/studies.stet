@@ -22,6 +22,9 @@ pub fn Study.new(cutout: Cutout) -> Study {
 pub fn Study.wind(edit self, spin: Int) {
   claim @trial.spin == min(max(spin, -120), 120)
 
+  // No spin can cost a trial its flash.
+  claim @trial.passage() == old @trial.passage()
+
   Dial.spin.set(edit @trial, spin)
 }
 

@@ -139,7 +139,10 @@ test "the pose and the outline keep up with a drag, and T and H do nothing after
 
   tab.pointer_up()
   expect seen.size == 6
+  tab.type("Trial spin", "5")
   tab.click(css(".tracing"))
+  tab.press("right")
+  expect tab.value("Trial spin") == "6"
   for key in ["t", "h", "escape"] { tab.press(key) }
   expect tab.is_visible("Throw") and tab.is_visible("Show me the pose")
 }
@@ -336,4 +339,18 @@ test "the part of a trial's shadow that's outside the light is lost, as its cuto
   expect height_of(tab, ".pencil") < height_of(tab, ".wanted") / 2.0
   throw_trial(tab)
   expect tab.texts(css(".score")) == ["33% overlap"]
+}
+
+test "a drag that a study interrupts doesn't stay stuck to the pointer" {
+  set_time_limit(120s)
+  tab = open_quietly()
+  throw_with_spin(tab, 20)
+  target = css(each(".stage", ".globe"))
+  tab.point_at(target, 0, 0)
+  tab.pointer_down()
+  tab.press("s")
+  tab.pointer_up()
+  tab.press("escape")
+  tab.point_at(target, -60, -30)
+  expect not is_open(tab) and dial_values(tab) == "110 560 0 0 20"
 }
