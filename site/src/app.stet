@@ -13,6 +13,7 @@ import ./views/cuttings { Cuttings }
 import ./views/gallery { Gallery }
 import ./views/help { Help }
 import ./views/panel { ClickShield }
+import ./views/playback { Playback }
 import ./views/portrait { Portrait }
 import ./views/stage { Stage }
 import ./views/study { StudyPanel }
@@ -36,6 +37,7 @@ fn press(event: KeyEvent) {
   shortcut = @listener.press(event, help.commands) else return
   match shortcut {
     :throw => game.throw_or_skip()
+    :pause => game.pause_or_go_on()
     :study => @studied = game.laid
     :hint => game.take_hint()
     :album => @shows_album = true
@@ -52,6 +54,7 @@ view Page() {
         <div id="room" class="room">
           <Stage/>
           <Portrait/>
+          <Playback/>
           if game.laid is not none {
             <button
               class="open-study"

@@ -33,6 +33,7 @@ pub live plan = Flight(@model.body, @aim)
 pub live cutters_pose = Flight(@model.body, @commission.throw).pose_at_beam()
 pub live phase = @sitting.phase()
 pub live is_throwing = @phase != :finished
+pub live is_paused = @sitting.is_paused()
 pub live progress = @sitting.toss?.progress() else 0.0
 pub live last_passage = @sitting.toss?.flight.throw.passage()
 pub live cutouts = @sitting.cutouts
@@ -83,6 +84,10 @@ pub fn throw_or_skip() {
   } else {
     @sitting.finish()
   }
+}
+
+pub fn pause_or_go_on() {
+  if @is_paused { @sitting.go_on() } else { @sitting.pause() }
 }
 
 // Misses and strangers stay out of the album.
@@ -140,7 +145,7 @@ task open_anyway {
 }
 
 task play_out {
-  run while @is_throwing
+  run while @is_throwing and not @is_paused
 
   var last_frame = await Window.next_frame()
   loop {

@@ -14,8 +14,15 @@ pub const cutting_seconds = 1.4
 
 pub type Phase = flying | flashing | falling | cutting | laying | finished
 
-// One throw as it plays out. `seconds` is how long it has been in its phase.
-pub data Toss { flight: Flight, phase: Phase = :flying, seconds: F64 = 0.0 }
+// One throw as it plays out.
+pub data Toss {
+  flight: Flight,
+  phase: Phase = :flying,
+  // How long it has been in its phase.
+  seconds: F64 = 0.0,
+  // While it's paused, how long the object has flown.
+  paused_at: F64? = none,
+}
 
 fn Toss.next_phase(self) -> Phase {
   match @phase {
@@ -43,8 +50,20 @@ fn Toss.phase_seconds(self) -> F64 {
 // How much of its phase has gone by, from 0 to 1.
 pub fn Toss.progress(self) -> F64 { @seconds / @phase_seconds() }
 
+// Whether the object is between the hand and the cushions. A miss lies there for a moment at the
+// end of its flying phase.
+fn Toss.is_in_air(self) -> Bool {
+  match @phase {
+    :flying => @seconds < @flight.throw.seconds_to_land() * slow_motion
+    :flashing => true
+    :falling => @progress() < 1.0
+    else => false
+  }
+}
+
 // How long the object has been in the air. Time stands still for the flash.
 fn Toss.flight_seconds(self) -> F64 {
+  if @paused_at is some(moment) and @phase != :flashing { return moment }
   match @phase {
     :flying => @seconds / slow_motion
     :flashing => @flight.throw.seconds_to_beam()
@@ -115,6 +134,15 @@ pub type Sitting {
   claim if @toss is some(toss) {
     identical(toss.flight, Flight(@target.object.body(), toss.flight.throw))
   }
+  // Only a throw that's in the air is ever paused, and the object is drawn at the time that's
+  // given.
+  claim if @toss is some(toss) and toss.paused_at is some(moment) {
+    toss.phase is :flying | :flashing | :falling and identical(toss.flight_seconds(), moment)
+  }
+  // A paused throw stays still until the player moves it.
+  claim every method except [go_on, finish] {
+    if old @is_paused() { identical(self, old self) }
+  }
   // What it opened with is never swapped, and only a launch changes the list of throws.
   claim every method {
     identical(@target, old @target) and @recalled == old @recalled
@@ -145,6 +173,12 @@ pub fn Sitting.new(take target: Target, best: Throw? = none) -> Sitting {
 
 pub fn Sitting.phase(self) -> Phase { @toss?.phase else :finished }
 
+pub fn Sitting.paused_at(self) -> F64? { try @toss?.paused_at }
+
+pub fn Sitting.is_paused(self) -> Bool { @paused_at() is not none }
+
+pub fn Sitting.can_pause(self) -> Bool { @toss?.is_in_air() == true and not @is_paused() }
+
 // A throw through the beam is owed its cutout, whether it's watched or skipped. A miss isn't.
 spec fn Sitting.cutouts_owed(self) -> Int {
   is_one_coming = @phase() != :finished and @toss?.flight.throw.passage() == :through
@@ -161,6 +195,7 @@ pub fn Sitting.launch(edit self, throw: Throw) -> Bool {
   }
 
   claim @flashes == old @flashes and identical(@cutouts, old @cutouts)
+  claim if result { not @is_paused() }
 
   if @phase() != :finished { return false }
   @toss = Toss { flight: Flight(@target.object.body(), throw) }
@@ -173,12 +208,28 @@ pub fn Sitting.advance(edit self, seconds: F64) {
   claim @cutouts_owed() == old @cutouts_owed()
 
   var is_phase_over = false
-  if edit @toss is some(toss) {
+  if edit @toss is some(toss) and toss.paused_at is none {
     toss.seconds += seconds
     is_phase_over = toss.seconds >= toss.phase_seconds()
   }
 
   if is_phase_over { @end_phase() }
+}
+
+// Stops the object just where it is.
+pub fn Sitting.pause(edit self) {
+  claim if old @can_pause() { @is_paused() } else { identical(self, old self) }
+  claim identical(@toss?.pose(), old @toss?.pose()) and @phase() == old @phase()
+  claim @cutouts_owed() == old @cutouts_owed()
+
+  if @can_pause() and edit @toss is some(toss) { toss.paused_at = toss.flight_seconds() }
+}
+
+pub fn Sitting.go_on(edit self) {
+  claim not @is_paused() and @phase() == old @phase()
+  claim @cutouts_owed() == old @cutouts_owed()
+
+  if edit @toss is some(toss) { toss.paused_at = none }
 }
 
 // Skips to the result of the throw that's under way, if there is one.

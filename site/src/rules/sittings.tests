@@ -87,3 +87,27 @@ test "any watched throw moves only forward, never jumps, and is over in eight se
   expect sitting.phase() == :finished
   expect (at - throw.position(throw.seconds_to_land())).length() < 1e-9
 }
+
+test "a throw can be paused until it lands, and a pause at every frame changes nothing" {
+  throw = each(Throw { spin: 45 }, Throw { height: 260 }, Throw { reach: 240 })
+  var watched = new_sitting(), paused = new_sitting()
+  expect not paused.can_pause()
+  expect watched.launch(throw) and paused.launch(throw)
+  while watched.phase() != :finished {
+    moment = (watched.toss else panic("it was thrown")).flight_seconds()
+    paused.pause()
+    expect paused.is_paused() == (moment < throw.seconds_to_land())
+    if paused.paused_at() is some(shown) {
+      paused.advance(1000)
+      expect (shown - moment).abs() < 1e-9 and paused.paused_at() == shown
+      expect not paused.can_pause() and not paused.launch(throw)
+    }
+
+    paused.go_on()
+    watched.advance(0.017)
+    paused.advance(0.017)
+    expect paused.phase() == watched.phase()
+  }
+
+  expect paused.flashes == watched.flashes and paused.cutouts == watched.cutouts
+}
