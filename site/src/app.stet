@@ -32,12 +32,15 @@ var studied: Cutout? = none
 var listener = shortcuts.Listener()
 
 fn press(event: KeyEvent) {
-  // A held key would otherwise throw and skip by turns, or use up every hint.
-  if event.repeat { return }
   shortcut = @listener.press(event, help.commands) else return
+
+  // A held key would otherwise throw and skip by turns, or use up every hint.
+  if event.repeat and shortcut is not :back | :forward { return }
   match shortcut {
     :throw => game.throw_or_skip()
     :pause => game.pause_or_go_on()
+    :back => game.step(:back)
+    :forward => game.step(:forward)
     :study => @studied = game.laid
     :hint => game.take_hint()
     :album => @shows_album = true

@@ -6,7 +6,7 @@ import ./rules/dials { Dial }
 import ./rules/flights { Flight }
 import ./rules/geometry { Point }
 import ./rules/hints { Hint }
-import ./rules/sittings { Sitting }
+import ./rules/sittings { Sitting, Step }
 import ./rules/studies { Study }
 import ./rules/throws { Throw }
 import ./shelf
@@ -89,6 +89,8 @@ pub fn throw_or_skip() {
 pub fn pause_or_go_on() {
   if @is_paused { @sitting.go_on() } else { @sitting.pause() }
 }
+
+pub fn step(way: Step) { @sitting.step(way) }
 
 // Misses and strangers stay out of the album.
 fn save(throw: Throw) {

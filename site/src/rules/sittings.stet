@@ -12,13 +12,19 @@ const slow_motion = 2.4
 
 pub const cutting_seconds = 1.4
 
+// A paused throw is stepped along its flight by this much.
+const step_seconds = 0.05
+
+pub type Step = back | forward
+
 pub type Phase = flying | flashing | falling | cutting | laying | finished
 
 // One throw as it plays out.
 pub data Toss {
   flight: Flight,
   phase: Phase = :flying,
-  // How long it has been in its phase.
+  // How long it has been in its phase. A fall counts from the beam, so this is negative if the
+  // object has been stepped back to before it.
   seconds: F64 = 0.0,
   // While it's paused, how long the object has flown.
   paused_at: F64? = none,
@@ -47,7 +53,7 @@ fn Toss.phase_seconds(self) -> F64 {
   }
 }
 
-// How much of its phase has gone by, from 0 to 1.
+// How much of its phase has gone by, which is 1 at its end.
 pub fn Toss.progress(self) -> F64 { @seconds / @phase_seconds() }
 
 // Whether the object is between the hand and the cushions. A miss lies there for a moment at the
@@ -67,11 +73,23 @@ fn Toss.flight_seconds(self) -> F64 {
   match @phase {
     :flying => @seconds / slow_motion
     :flashing => @flight.throw.seconds_to_beam()
+    :falling if @seconds < 0.0 => @flight.throw.seconds_to_beam() + @seconds / slow_motion
     :falling => {
       at_beam = @flight.throw.seconds_to_beam()
       at_beam + (@flight.throw.seconds_to_land() - at_beam) * @progress()
     }
     else => @flight.throw.seconds_to_land()
+  }
+}
+
+// The reverse of flight_seconds: how far into its phase the object reaches a moment of its flight.
+fn Toss.seconds_at(self, moment: F64) -> F64 {
+  at_beam = @flight.throw.seconds_to_beam()
+  match @phase {
+    :flying => moment * slow_motion
+    :falling if moment < at_beam => (moment - at_beam) * slow_motion
+    :falling => (moment - at_beam) / (@flight.throw.seconds_to_land() - at_beam) * @phase_seconds()
+    else => @seconds
   }
 }
 
@@ -140,7 +158,7 @@ pub type Sitting {
     toss.phase is :flying | :flashing | :falling and identical(toss.flight_seconds(), moment)
   }
   // A paused throw stays still until the player moves it.
-  claim every method except [go_on, finish] {
+  claim every method except [step, go_on, finish] {
     if old @is_paused() { identical(self, old self) }
   }
   // What it opened with is never swapped, and only a launch changes the list of throws.
@@ -223,6 +241,40 @@ pub fn Sitting.pause(edit self) {
   claim @cutouts_owed() == old @cutouts_owed()
 
   if @can_pause() and edit @toss is some(toss) { toss.paused_at = toss.flight_seconds() }
+}
+
+// Moves a paused object along its flight, which ends at the hand and at the cushions.
+pub fn Sitting.step(edit self, step: Step) {
+  claim if old @toss is some(toss) and toss.paused_at is some(from) {
+    wanted = if step == :forward { from + 0.05 } else { from - 0.05 }
+    identical(@paused_at(), some(wanted.clamp(0.0, toss.flight.throw.seconds_to_land())))
+  } else {
+    identical(self, old self)
+  }
+
+  // No step gets past the beam without the flash, or sets it off early.
+  claim if old @phase() == :flying and @toss is some(toss) and toss.paused_at is some(to) {
+    throw = toss.flight.throw
+    @flashes.has(@throws.size) == (throw.passage() == :through and to >= throw.seconds_to_beam())
+  }
+
+  claim @cutouts_owed() == old @cutouts_owed()
+
+  throw = @toss?.flight.throw else return
+  from = @paused_at() else return
+  wanted = if step == :forward { from + step_seconds } else { from - step_seconds }
+  to = wanted.clamp(0.0, throw.seconds_to_land())
+
+  // The flash catches the object in the beam, and then lets it go to where the step ends.
+  if @phase() == :flying and throw.passage() == :through and to >= throw.seconds_to_beam() {
+    @end_phase()
+  }
+
+  if @phase() == :flashing { @end_phase() }
+  if edit @toss is some(toss) {
+    toss.seconds = toss.seconds_at(to)
+    toss.paused_at = to
+  }
 }
 
 pub fn Sitting.go_on(edit self) {

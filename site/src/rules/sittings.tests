@@ -111,3 +111,61 @@ test "a throw can be paused until it lands, and a pause at every frame changes n
 
   expect paused.flashes == watched.flashes and paused.cutouts == watched.cutouts
 }
+
+type Move = wait | pause | back | forward | go_on
+
+fn moment_of(sitting: Sitting) -> F64 {
+  (sitting.toss else panic("it was thrown")).flight_seconds()
+}
+
+test "however it's paused and stepped, a throw never jumps, and ends as a skipped one does" (
+  throw: Throw,
+  moves: List<(Move, u8)>,
+) {
+  set_time_limit(120s)
+  var sitting = new_sitting()
+  expect sitting.launch(throw)
+  var skipped = copy sitting
+  skipped.finish()
+  landed = throw.seconds_to_land()
+  for (move, count) in moves {
+    for _ in 0..count % 32 {
+      (before, was_paused) = (min(moment_of(sitting), landed), sitting.is_paused())
+      match move {
+        :wait => sitting.advance(0.01)
+        :pause => sitting.pause()
+        :back => sitting.step(:back)
+        :forward => sitting.step(:forward)
+        :go_on => sitting.go_on()
+      }
+
+      moved = min(moment_of(sitting), landed) - before
+      expect match move {
+        :wait if not was_paused => -1e-9 < moved < 0.03
+        :back if was_paused => (moved + min(0.05, before)).abs() < 1e-9
+        :forward if was_paused => (moved - min(0.05, landed - before)).abs() < 1e-9
+        else => moved.abs() < 1e-9
+      }
+    }
+  }
+
+  sitting.go_on()
+  _ = phases_seen(edit sitting, 0.1)
+  expect sitting.flashes == skipped.flashes and sitting.cutouts == skipped.cutouts
+}
+
+test "a step over the beam has the one flash, and a throw that's stepped back flies on as before" {
+  var sitting = new_sitting()
+  expect sitting.launch(Throw { spin: 45 })
+  sitting.pause()
+  for _ in 0..9 { sitting.step(:forward) }
+  expect sitting.flashes.is_empty()
+  sitting.step(:forward)
+  expect sitting.flashes == [1] and (moment_of(sitting) - 0.5).abs() < 1e-9
+  for _ in 0..8 { sitting.step(:back) }
+  sitting.go_on()
+  sitting.advance(0.24)
+  expect (moment_of(sitting) - 0.2).abs() < 1e-9
+  expect phases_seen(edit sitting, 0.017) == [:falling, :cutting, :laying, :finished]
+  expect sitting.flashes == [1] and sitting.cutouts.map(cutout => cutout.score) == [100]
+}

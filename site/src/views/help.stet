@@ -2,11 +2,13 @@ import widgets/shortcuts { Command }
 import ../rules/grades { star_scores }
 import ./panel { Panel }
 
-pub type Shortcut = throw | pause | study | hint | album | help
+pub type Shortcut = throw | pause | back | forward | study | hint | album | help
 
 pub live commands = [
   Command { id: Shortcut.throw, label: "Throw, or skip ahead", keys: "t" },
   Command { id: Shortcut.pause, label: "Pause, or go on", keys: "p" },
+  Command { id: Shortcut.back, label: "Step back, while paused", keys: "," },
+  Command { id: Shortcut.forward, label: "Step forward, while paused", keys: "." },
   Command { id: Shortcut.study, label: "Study the tumble", keys: "s" },
   Command { id: Shortcut.hint, label: "Take the next hint", keys: "h" },
   Command { id: Shortcut.album, label: "Open the album", keys: "a" },

@@ -27,7 +27,9 @@ button {
   touch-action: manipulation;
 }
 
+.back { grid-area: back }
 #toggle { grid-area: toggle }
+.forward { grid-area: forward }
 
 @media (max-width: 44rem) {
   .flown, button { font-size: 0.85rem }

@@ -1,7 +1,8 @@
 import test_tabs { BrowserTab, becomes_true, css, wait }
-import ../playing { choose, dial_values, open_quietly }
+import ../playing { choose, dial_values, open_quietly, throw_with_spin }
+import ../rules/geometry { xyz }
 import ../rules/throws { Throw }
-import ../watching { Scene, each_scene }
+import ../watching { Scene, each_scene, is_same_moment, points_of }
 
 with test_tabs
 
@@ -116,4 +117,112 @@ test "a double click on Pause or Go on does what one click does" {
   wait(1s)
   tab.double_click("Go on")
   expect tab.is_visible("Pause") and tab.is_visible("Up it goes…")
+}
+
+fn step_until_it_stops(tab: BrowserTab, step: fn()) {
+  for _ in 0..40 {
+    before = time_shown(tab)
+    step()
+    if time_shown(tab) == before { return }
+  }
+
+  panic("it never stops")
+}
+
+test "the boot is stepped back to the hand and on to a quarter turn, and flies on from there" {
+  set_time_limit(120s)
+  scene = high_kick(Throw { spin: 60 })
+  tab = scene.tab
+  for key in ["p", ".", ","] { tab.press(key) }
+  expect tab.count(css(".playback *")) == 0 and tab.count(css(".object.held")) == 1
+  upright = points_of(tab, ".object path:last-child")
+  pause_before_beam(tab)
+  step_until_it_stops(tab, () => tab.click("Back"))
+  expect time_shown(tab) == "Paused at 0.00 s"
+  expect points_of(tab, ".object path:last-child") == upright
+  for _ in 0..5 { tab.click("Forward") }
+  expect time_shown(tab) == "Paused at 0.25 s" and is_same_moment(moment_drawn(scene), 0.25)
+  expect is_same_moment(scene.moment_of_shadow(), 0.25)
+
+  // The toe starts out pointing to the right.
+  toe = scene.flight.pose(0.25).turn.rotate(xyz(1, 0, 0))
+  expect (toe - xyz(0, -1, 0)).length() < 0.01
+  tab.click("Go on")
+  wait(300ms)
+  expect 0.28 < moment_drawn(scene) < 0.38
+  wait(5s)
+  expect tab.texts(css(".score")) == ["20% overlap"]
+}
+
+test "a throw that's stepped to the cushions is cut out just as one that isn't paused" {
+  set_time_limit(120s)
+  scene = high_kick(Throw { spin: -33 })
+  tab = scene.tab
+  pause_before_beam(tab)
+  step_until_it_stops(tab, () => {
+    tab.press(".")
+    expect is_drawn_at_time_shown(scene)
+  })
+
+  expect time_shown(tab) == "Paused at 1.05 s"
+  expect is_same_moment(scene.moment_of_shadow(), scene.flight.throw.seconds_to_beam())
+  tab.press("p")
+  always(() => not tab.is_visible("Pause"), () => wait(500ms))
+  tab.press("p")
+  expect tab.count(css(".scissors")) == 1 and tab.count(css(".playback *")) == 0
+  wait(3s)
+  expect tab.texts(css(".score")) == ["73% overlap"]
+  outline = tab.attribute(css(".cutout"), "d")
+  throw_with_spin(tab, -33)
+  expect tab.attribute(css(".cutout"), "d") == outline
+}
+
+test "the dials have no hold on a paused throw, and the next throw starts unpaused" {
+  scene = high_kick(Throw { spin: -35 })
+  tab = scene.tab
+  pause_before_beam(tab)
+  moment = moment_drawn(scene)
+  tab.type("Spin", "100")
+  tab.type("Height", "200")
+  tab.click("Back")
+  expect is_same_moment(moment_drawn(scene), moment - 0.05)
+  tab.click("Forward")
+  expect is_same_moment(moment_drawn(scene), moment)
+  tab.press("s")
+  expect tab.count(css("dialog")) == 0
+  tab.click("Skip ahead")
+  expect tab.texts(css(".score")) == ["89% overlap"] and dial_values(tab) == "200 560 0 0 100"
+  tab.click("Throw")
+  expect tab.is_visible("Pause") and time_shown(tab) == ""
+  wait(6s)
+  expect tab.count(css(".cuttings li")) == 2
+}
+
+test "a miss is stepped to the cushions and back, with no flash" {
+  tab = high_kick(Throw { height: 260 }).tab
+  pause_before_beam(tab)
+  always(
+    () => tab.count(css(".flash, .flashing, .shadow.frozen")) == 0,
+    () => step_until_it_stops(tab, () => tab.click("Forward")),
+  )
+
+  expect time_shown(tab) == "Paused at 1.53 s"
+  tab.click("Back")
+  expect time_shown(tab) == "Paused at 1.48 s"
+  tab.click("Go on")
+  wait(1s)
+  expect tab.texts(css(".verdict p"))
+    == ["No flash", "It went over the beam, so there’s nothing to cut."]
+}
+
+test "comma and period repeat when they're held, even with the focus on a dial" {
+  tab = open_quietly()
+  for key in ["t", "p"] { tab.press(key) }
+  tab.focus("Spin")
+  for (key, repeats, time) in [(".", 3, "0.20"), (",", 1, "0.10")] {
+    tab.key_down(key)
+    for _ in 0..repeats { tab.key_repeat(key) }
+    tab.key_up(key)
+    expect time_shown(tab) == "Paused at {time} s"
+  }
 }
