@@ -238,6 +238,23 @@ class Light(PageTest):
             self.play(320)
 
 
+class Pausing(PageTest):
+    def test_stepping_over_the_beam_flashes_and_sounds_just_the_first_time(self):
+        self.click("Throw")
+        self.click("Pause")
+        self.take_tones()
+        for _ in range(9):
+            self.click("Forward")
+        self.play(400)
+        self.assertEqual(self.take_tones(), 0)
+        self.assertEqual(self.flashes_after("Forward", 1200), 1)
+        self.assertEqual(self.take_tones(), 1)
+        self.wait_until("!document.querySelector('.flash')")
+        for label in ["Back", "Forward", "Back", "Go on"]:
+            self.assertEqual(self.flashes_after(label, 400), 0)
+            self.assertEqual(self.take_tones(), 0)
+
+
 class Study(PageTest):
     def test_studying_is_silent(self):
         self.click("Throw")

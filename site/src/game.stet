@@ -6,7 +6,7 @@ import ./rules/dials { Dial }
 import ./rules/flights { Flight }
 import ./rules/geometry { Point }
 import ./rules/hints { Hint }
-import ./rules/sittings { Sitting, Step }
+import ./rules/sittings { Sitting, Step, flash_seconds }
 import ./rules/studies { Study }
 import ./rules/throws { Throw }
 import ./shelf
@@ -34,6 +34,7 @@ pub live cutters_pose = Flight(@model.body, @commission.throw).pose_at_beam()
 pub live phase = @sitting.phase()
 pub live is_throwing = @phase != :finished
 pub live is_paused = @sitting.is_paused()
+pub live is_flashing = @phase == :flashing or (@phase == :falling and flash_in_passing.running)
 pub live progress = @sitting.toss?.progress() else 0.0
 pub live last_passage = @sitting.toss?.flight.throw.passage()
 pub live cutouts = @sitting.cutouts
@@ -90,7 +91,18 @@ pub fn pause_or_go_on() {
   if @is_paused { @sitting.go_on() } else { @sitting.pause() }
 }
 
-pub fn step(way: Step) { @sitting.step(way) }
+pub fn step(way: Step) {
+  flashes = @sitting.flashes.size
+  @sitting.step(way)
+  if @sitting.flashes.size > flashes { flash_in_passing() }
+}
+
+// A step over the beam doesn't wait there, so its flash is timed by the clock.
+action flash_in_passing() {
+  restart if running
+
+  await sleep(Duration.from_ms((flash_seconds * 1000.0).to_int_clamped()))
+}
 
 // Misses and strangers stay out of the album.
 fn save(throw: Throw) {

@@ -24,7 +24,6 @@ task accompany {
   if game.sitting.toss is none { return }
   match game.phase {
     :flying => tone(180, 420, 0.5)
-    :flashing => tone(1800, 70, 0.2)
     :cutting => {
       tone(110, 45, 0.2)
       for _ in 0..snip_count {
@@ -39,8 +38,15 @@ task accompany {
         await sleep(110ms)
       }
     }
-    :falling | :laying => return
+    :flashing | :falling | :laying => return
   }
+}
+
+// A step can set off the flash too, so its sound follows the light and not the phase.
+task pop {
+  run while game.is_flashing
+
+  tone(1800, 70, 0.2)
 }
 
 fn tone(from_hertz: F64, to_hertz: F64, seconds: F64) {

@@ -10,6 +10,7 @@ import ./throws { Throw }
 // A flight is shown this many times slower than life.
 const slow_motion = 2.4
 
+pub const flash_seconds = 0.55
 pub const cutting_seconds = 1.4
 
 // A paused throw is stepped along its flight by this much.
@@ -45,7 +46,7 @@ fn Toss.phase_seconds(self) -> F64 {
   match @phase {
     :flying if throw.passage() == :through => throw.seconds_to_beam() * slow_motion
     :flying => throw.seconds_to_land() * slow_motion + 0.4
-    :flashing => 0.55
+    :flashing => flash_seconds
     :falling => 0.45
     :cutting => cutting_seconds
     :laying => 0.6

@@ -20,7 +20,7 @@ pub view Screen() {
     </defs>
     <PaperScreen/>
     <circle r={radius} fill="url(#lamplight)"/>
-    <circle class="glare" class.flashing={game.phase == :flashing} r={radius}/>
+    <circle class="glare" class.flashing={game.is_flashing} r={radius}/>
     if game.sitting.toss is some(toss) and toss.phase is not :laying | :finished {
       <CastShadow toss={toss}/>
     }

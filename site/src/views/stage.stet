@@ -25,7 +25,6 @@ pub view Stage() {
   live pose = if game.is_throwing and game.sitting.toss is some(toss) { toss.pose() } else { held }
   live underside =
     game.model.body.parts.flat_map(part => part.corners.map(at => at.y)).min() else 0.0
-  live is_flashing = game.phase == :flashing
 
   fn grab(event: PointerEvent) {
     @grip = Grip { pointer: event.id, pressed_at: in_window(event), peak: game.aim.peak() }
@@ -58,18 +57,18 @@ pub view Stage() {
         <stop offset="1" stop-color="#ffe9b0" stop-opacity="0"/>
       </radialGradient>
     </defs>
-    if @is_flashing { <circle class="flash" cy="-20" r="620" fill="url(#halo)"/> }
+    if game.is_flashing { <circle class="flash" cy="-20" r="620" fill="url(#halo)"/> }
     <g transform={on_screen}><Screen/></g>
     <path class="rays" d="M0 212L-115 85A156 156 0 0 0 115 85z"/>
     <g transform={paths.translation(hand + xy(0, @underside))}>
       <Hand has_let_go={game.is_throwing}/>
     </g>
     if not game.is_throwing { <Arc on.grab={grab(value)}/> }
-    <g class="object" class.held={not game.is_throwing} class.caught={@is_flashing}>
+    <g class="object" class.held={not game.is_throwing} class.caught={game.is_flashing}>
       <LifeSize model={game.model} pose={@pose}/>
     </g>
-    if @is_flashing { <g transform={on_screen}><ShadowsEdge/></g> }
+    if game.is_flashing { <g transform={on_screen}><ShadowsEdge/></g> }
     <Cushions/>
-    <Lantern is_flashing={@is_flashing}/>
+    <Lantern is_flashing={game.is_flashing}/>
   </svg>
 }

@@ -118,3 +118,42 @@ test "nothing lights up for a miss" {
   tab.click("Throw")
   expect watch_signs(tab, 50) == [""] and tab.is_visible("No flash")
 }
+
+test "a step over the beam lights one flash, and nothing does when the object passes again" {
+  set_time_limit(120s)
+  tab = open_quietly()
+  tab.set_frame_rate(10)
+  for key in ["t", "p"] { tab.press(key) }
+  for _ in 0..9 { tab.press(".") }
+  expect watch_signs(tab, 5) == [""]
+  tab.press(".")
+  expect watch_signs(tab, 10) == one_throw[1..=2]
+  for key in [",", ",", ".", ".", ",", ",", ","] {
+    tab.press(key)
+    expect signs(tab) == ""
+  }
+
+  tab.press("p")
+  expect watch_signs(tab, 40) == one_throw[2..] and tab.count(css(".cuttings li")) == 1
+}
+
+test "a pause holds the flash lit, and a step either way ends it for good" {
+  set_time_limit(120s)
+  tab = open_quietly()
+  tab.set_frame_rate(10)
+  tab.press("t")
+  expect watch_signs(tab, 14) == one_throw[..=1]
+  tab.press("p")
+  expect watch_signs(tab, 10) == one_throw[1..=1]
+  for key in [each(",", "."), "p"] { tab.press(key) }
+  expect watch_signs(tab, 40) == one_throw[2..] and tab.count(css(".cuttings li")) == 1
+}
+
+test "a step's flash doesn't outlast a skip, or light the next throw" {
+  tab = open_quietly()
+  for key in ["t", "p"] + List.filled(10, ".") { tab.press(key) }
+  for shown in ["halo glare lantern edge", "cutout", ""] {
+    expect signs(tab) == shown
+    tab.press("t")
+  }
+}
