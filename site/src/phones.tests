@@ -1,5 +1,5 @@
 // What's in sight on a phone, upright or sideways.
-import test_tabs { BoundingBox, BrowserTab, css }
+import test_tabs { BoundingBox, BrowserTab, css, wait }
 import ./playing { dial_values, open_phone }
 import ./rules/dials { Dial }
 
@@ -106,4 +106,37 @@ test "the whole study is in sight at once, whether or not its spin has been thro
   expect tab.bounding_box("Close") == close
   tab.tap("Close")
   expect tab.count(css("dialog")) == 0
+}
+
+// Both taps land on the spot where a control is now, whatever the first one puts there.
+fn double_tap(tab: BrowserTab, target: Str) {
+  (box, page) = (tab.bounding_box(target), tab.bounding_box(css("html")))
+  for _ in 0..2 {
+    tab.finger_down(css("html"), box.x + box.width / 2.0, box.y + box.height / 2.0 - page.y)
+    tab.finger_up()
+    wait(100ms)
+  }
+}
+
+test "a paused throw's buttons are in sight with the room, and take quick taps as they're meant" {
+  set_time_limit(120s)
+  phone = each_phone()
+  tab = phone.tab
+  tab.set_frame_rate(10)
+  tab.tap("Throw")
+  wait(400ms)
+  double_tap(tab, "Pause")
+  for distance in [2000.0, -2000.0] {
+    tab.scroll_by(css(".stage"), 0, distance)
+    expect phone.shows([
+      css(".glare"), css(".portrait"), css(".flown"), "Back", "Forward", "Go on", "Skip ahead",
+    ])
+  }
+
+  for _ in 0..5 { tab.tap("Back") }
+  expect tab.texts(css(".flown")) == ["Paused at 0.00 s"]
+  double_tap(tab, "Forward")
+  expect tab.texts(css(".flown")) == ["Paused at 0.10 s"]
+  double_tap(tab, "Go on")
+  expect tab.is_visible("Pause") and tab.is_visible("Up it goes…")
 }

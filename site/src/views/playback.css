@@ -13,11 +13,17 @@
 
 .flown {
   grid-area: time;
+  place-self: center;
   margin: 0;
+  padding-inline: 0.4rem;
+  border-radius: var(--radius);
+  background: var(--night);
   font-variant-numeric: lining-nums tabular-nums;
   line-height: 1.2;
   text-align: center;
 }
+
+.flown span { white-space: nowrap }
 
 button {
   padding-inline: 0.2rem;
@@ -34,4 +40,18 @@ button {
 @media (max-width: 44rem) {
   .flown, button { font-size: 0.85rem }
   button { height: auto; min-height: 0; padding-block: 0.2rem }
+}
+
+/* On a phone they stand on either side of the frame, where nothing flies. */
+@media (max-width: 44rem) and (max-aspect-ratio: 4 / 5), (min-width: 35rem) and (max-height: 30rem) {
+  .playback {
+    inset: 10% 1.5% auto;
+    grid-template: "time . toggle" 2.75rem "back . forward" 2.75rem / 25% 1fr 25%;
+    gap: 0.6rem 0;
+    width: auto;
+  }
+
+  .flown { padding-inline: 0; background: none }
+  .flown, button { font-size: 0.92rem }
+  button { height: 100% }
 }

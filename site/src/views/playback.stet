@@ -16,7 +16,7 @@ pub view Playback() {
 
   <div class="playback">
     if game.sitting.paused_at() is some(seconds) {
-      <p class="flown" role="status">"Paused at {hundredths(seconds)} s"</p>
+      <p class="flown" role="status">"Paused at " <span>"{hundredths(seconds)} s"</span></p>
       <button class="back" on.click={game.step(:back)}>"Back"</button>
       <button id="toggle" on.click={toggle()}>"Go on"</button>
       <button class="forward" on.click={game.step(:forward)}>"Forward"</button>

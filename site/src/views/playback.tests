@@ -138,11 +138,11 @@ test "the boot is stepped back to the hand and on to a quarter turn, and flies o
   upright = points_of(tab, ".object path:last-child")
   pause_before_beam(tab)
   step_until_it_stops(tab, () => tab.click("Back"))
-  expect time_shown(tab) == "Paused at 0.00 s"
+  expect time_shown(tab) == "Paused at 0.00 s" and tab.count(css(".hand.flung")) == 0
   expect points_of(tab, ".object path:last-child") == upright
   for _ in 0..5 { tab.click("Forward") }
   expect time_shown(tab) == "Paused at 0.25 s" and is_same_moment(moment_drawn(scene), 0.25)
-  expect is_same_moment(scene.moment_of_shadow(), 0.25)
+  expect is_same_moment(scene.moment_of_shadow(), 0.25) and tab.count(css(".hand.flung")) == 1
 
   // The toe starts out pointing to the right.
   toe = scene.flight.pose(0.25).turn.rotate(xyz(1, 0, 0))
@@ -224,5 +224,23 @@ test "comma and period repeat when they're held, even with the focus on a dial" 
     for _ in 0..repeats { tab.key_repeat(key) }
     tab.key_up(key)
     expect time_shown(tab) == "Paused at {time} s"
+  }
+}
+
+test "in a window of any shape, the buttons and the time are in the room, clear of its pictures" {
+  set_time_limit(120s)
+  tab = open_quietly()
+  choose(tab, "The Mouse’s View")
+  pause_before_beam(tab)
+  for (width, height) in [(320, 568), (480, 320), (520, 520), (568, 320), (720, 900), (1280, 800)] {
+    tab.resize(width, height)
+    room = tab.bounding_box(css(".room"))
+    boxes = tab.bounding_boxes(css(".playback > *, .glare, .profile"))
+    expect boxes.size == 6 and not tab.overflows_horizontally(css(".playback > *"))
+    for box in boxes {
+      expect boxes.count(other => other.overlaps(box)) == 1
+      expect box.x >= room.x and box.x + box.width <= room.x + room.width
+      expect box.y >= room.y and box.y + box.height <= room.y + room.height
+    }
   }
 }

@@ -25,6 +25,7 @@ pub view Stage() {
   live pose = if game.is_throwing and game.sitting.toss is some(toss) { toss.pose() } else { held }
   live underside =
     game.model.body.parts.flat_map(part => part.corners.map(at => at.y)).min() else 0.0
+  live is_back_in_hand = game.sitting.paused_at() is some(seconds) and seconds < 0.005
 
   fn grab(event: PointerEvent) {
     @grip = Grip { pointer: event.id, pressed_at: in_window(event), peak: game.aim.peak() }
@@ -61,7 +62,7 @@ pub view Stage() {
     <g transform={on_screen}><Screen/></g>
     <path class="rays" d="M0 212L-115 85A156 156 0 0 0 115 85z"/>
     <g transform={paths.translation(hand + xy(0, @underside))}>
-      <Hand has_let_go={game.is_throwing}/>
+      <Hand has_let_go={game.is_throwing and not @is_back_in_hand}/>
     </g>
     if not game.is_throwing { <Arc on.grab={grab(value)}/> }
     <g class="object" class.held={not game.is_throwing} class.caught={game.is_flashing}>
