@@ -67,6 +67,11 @@ h1 { margin: 0 auto 0 0; color: var(--brass); font-size: 1.5rem; font-style: ita
   .open-study { min-height: 0; padding: 0.2rem 0.4rem; font-size: 0.85rem }
 }
 
+/* On the narrowest phones the buttons close up, to leave the sound switch its place in their row. */
+@media (max-width: 24rem) {
+  header button:not(.icon) { padding-inline: 0.3rem }
+}
+
 /* A narrow bench has the dials first, and room at its end for the Throw button. */
 @media (max-width: 44rem), (min-width: 35rem) and (max-height: 30rem) {
   .bench {

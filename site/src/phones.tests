@@ -5,6 +5,8 @@ import ./rules/dials { Dial }
 
 with test_tabs
 
+const finished_album: Str = embed "rules/finished-album.json"
+
 data Phone { tab: BrowserTab, width: F64, height: F64 }
 
 fn each_phone() -> Phone {
@@ -139,4 +141,17 @@ test "a paused throw's buttons are in sight with the room, and take quick taps a
   expect tab.texts(css(".flown")) == ["Paused at 0.10 s"]
   double_tap(tab, "Go on")
   expect tab.is_visible("Pause") and tab.is_visible("Up it goes…")
+}
+
+test "the sound switch is beside the other buttons, with no stars or with them all" {
+  set_time_limit(120s)
+  (width, height) = each((360, 640), (375, 667), (390, 800))
+  tab = open_phone(width, height)
+  for (album, tally) in [("\{}", "0 of 36 stars"), (finished_album, "36 of 36 stars")] {
+    tab.store(:local, "album", album)
+    tab.reload()
+    expect tab.texts(css(".tally")) == [tally]
+    boxes = ["Album", "How to play", "Sound"].map(label => tab.bounding_box(label))
+    expect boxes.all(box => box.y == boxes[0].y) and not tab.overflows_horizontally(css("html"))
+  }
 }
