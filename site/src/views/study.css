@@ -29,8 +29,8 @@ figcaption { margin: 0; color: var(--faded); font-size: 0.92rem; font-style: ita
 .tracing svg { background: var(--paper) }
 .wanted { fill: var(--ink) }
 .hatch { stroke: #8b8f96; stroke-width: 0.6 }
-.sheen { stroke: #d9dbe0; stroke-width: 2.6; stroke-linejoin: round }
-.pencil { fill: none; stroke: #55595f; stroke-width: 1.1; stroke-linejoin: round }
+.sheen { stroke: #d9dbe0; stroke-width: calc(2.6px * var(--point)); stroke-linejoin: round }
+.pencil { fill: none; stroke: #55595f; stroke-width: calc(1.1px * var(--point)); stroke-linejoin: round }
 
 @media (max-width: 44rem), (max-height: 30rem) {
   dialog.study { padding: 0.2rem 0.9rem 0.7rem }

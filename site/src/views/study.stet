@@ -5,16 +5,15 @@ import ../game
 import ../rules/dials { Dial }
 import ../rules/geometry { Pose }
 import ../rules/outlines { Outline }
-import ../rules/shadows { cell_meters, project }
-import ../rules/silhouettes { side }
+import ../rules/shadows { project }
 import ../rules/studies { Study }
 import ../rules/targets { Cutout }
 import ./panel { Panel }
 import ./rating { Stars }
 import ./slider { Scale }
 
-// The pictures are as wide as the sheet that outlines are cut from, so every one fits.
-const size = F64(side) * cell_meters * pixels_per_meter
+// The picture reaches this much farther than the profile does, to leave room for a near miss.
+const margin = 1.35
 
 pub view StudyPanel(cutout: Cutout, on.close) {
   var study = Study(cutout)
@@ -81,10 +80,20 @@ pub view StudyPanel(cutout: Cutout, on.close) {
 // The profile, with an outline drawn on it in pencil where its cutout would lie.
 view Tracing(outline: Outline) {
   live path = paths.polygons(outline.loops)
+  live profile = game.sitting.target.outline
+  live extent = @profile.loops
+      .flat_map(points => points.map(at => max(at.x.abs(), at.y.abs())))
+      .max()
+    else panic("no profile is blank")
+  live size = 2.0 * margin * @extent * pixels_per_meter
+
+  // The pencil is as fine in a close view as in a wide one.
+  live point = @size / 260.0
 
   <figure class="tracing">
     <svg
-      viewBox="{-size / 2.0} {-size / 2.0} {size} {size}"
+      viewBox="{-@size / 2.0} {-@size / 2.0} {@size} {@size}"
+      style.--point={@point}
       role="img"
       aria-label="A pencil outline"
     >
@@ -94,12 +103,12 @@ view Tracing(outline: Outline) {
           width="5"
           height="5"
           patternUnits="userSpaceOnUse"
-          patternTransform="rotate(40)"
+          patternTransform="rotate(40) scale({@point})"
         >
           <path class="hatch" d="M2 0v5"/>
         </pattern>
       </defs>
-      <path class="wanted" d={paths.polygons(game.sitting.target.outline.loops)}/>
+      <path class="wanted" d={paths.polygons(@profile.loops)}/>
       <path class="sheen" d={@path} fill="url(#hatching)"/>
       <path class="pencil" d={@path}/>
     </svg>

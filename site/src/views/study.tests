@@ -1,5 +1,6 @@
 import test_tabs { BrowserTab, becomes_true, css, wait }
 import ../playing { choose, dial_values, open_quietly, throw_with_spin }
+import ../rules/commissions { book }
 import ../rules/throws { Throw }
 import ../watching { Scene, is_same_moment, points_of }
 
@@ -353,4 +354,42 @@ test "a drag that a study interrupts doesn't stay stuck to the pointer" {
   tab.press("escape")
   tab.point_at(target, -60, -30)
   expect not is_open(tab) and dial_values(tab) == "110 560 0 0 20"
+}
+
+test "The Garden Gnome fills half its picture's height, at one scale for every trial spin" {
+  set_time_limit(120s)
+  tab = open_quietly()
+  choose(tab, "The Garden Gnome")
+  for _ in 0..2 { tab.press("h") }
+  throw_with_spin(tab, 20)
+  tab.press("s")
+  for (width, height) in [(1280, 800), (667, 375)] {
+    tab.resize(width, height)
+    profile = tab.bounding_box(css(".wanted"))
+    expect profile.height >= tab.bounding_box(css(".tracing svg")).height / 2.0
+    for spin in ["20", "49", "50"] {
+      tab.type("Trial spin", spin)
+      expect tab.bounding_box(css(".wanted")) == profile
+    }
+
+    // The pencil's line has a width of its own.
+    pencil = tab.bounding_box(css(".pencil"))
+    expect fits(tab) and (pencil.y - profile.y).abs() < 2.0
+    expect (pencil.height - profile.height).abs() < 2.0
+  }
+}
+
+test "each of the twelve profiles is whole in its picture, and spans at least half of it" {
+  set_time_limit(120s)
+  tab = open_quietly()
+  for commission in book {
+    choose(tab, commission.title)
+    throw_with_spin(tab, 20)
+    tab.press("s")
+    (picture, box) = (tab.bounding_box(css(".tracing svg")), tab.bounding_box(css(".wanted")))
+    expect max(box.width / picture.width, box.height / picture.height) >= 0.5
+    expect box.x > picture.x and box.x + box.width < picture.x + picture.width
+    expect box.y > picture.y and box.y + box.height < picture.y + picture.height
+    tab.press("escape")
+  }
 }
