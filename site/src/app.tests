@@ -62,7 +62,7 @@ test "the sound stays off once it's turned off" {
 test "the keys do what the help says" {
   tab = open_tab("/")
   tab.press("?")
-  expect tab.is_visible("Throw, or skip ahead")
+  expect tab.is_visible("Throw, or skip ahead") and tab.is_visible("Pause, or go on")
   tab.press("t")
   tab.press("escape")
   expect tab.is_visible("Throw")
@@ -70,6 +70,8 @@ test "the keys do what the help says" {
   expect tab.is_visible("Copy the arc and axis")
   tab.press_in("Spin", "t")
   expect tab.is_visible("Up it goes…")
+  for key in ["p", ".", ".", ","] { tab.press(key) }
+  expect tab.texts(css(".flown")) == ["Paused at 0.05 s"]
   tab.press("t")
   expect tab.texts(css(".score")) == ["34% overlap"]
   tab.press("a")

@@ -35,6 +35,12 @@ pub view Help(on.close) {
         "Your score is the area that both cover, out of the area that either covers."
       </li>
       <li>
+        <strong>"Pause. "</strong>
+        "Stop a throw anywhere between the hand and the cushions. Back and Forward, or the comma "
+        "and period keys, move it 0.05 s along its flight, and Go on plays it from there. None of "
+        "that changes its cutout or its score."
+      </li>
+      <li>
         <strong>"Study the tumble. "</strong>
         "While a cutout lies on the profile, wind a trial spin back and forth with its arc and axis, "
         "and watch the pose and the outline in pencil. Only spins that you’ve thrown are marked and "
