@@ -96,6 +96,9 @@ fn Toss.seconds_at(self, moment: F64) -> F64 {
 
 pub fn Toss.pose(self) -> Pose {
   claim if @phase == :flashing { identical(result, @flight.pose_at_beam()) }
+  claim if @phase != :flashing and @paused_at is some(moment) {
+    identical(result, @flight.pose(moment))
+  }
 
   @flight.pose(@flight_seconds())
 }
@@ -153,13 +156,12 @@ pub type Sitting {
   claim if @toss is some(toss) {
     identical(toss.flight, Flight(@target.object.body(), toss.flight.throw))
   }
-  // Only a throw that's in the air is ever paused, and the object is drawn at the time that's
-  // given.
+  // A throw is never paused once the scissors start, and its pose is for the time that it gives.
   claim if @toss is some(toss) and toss.paused_at is some(moment) {
     toss.phase is :flying | :flashing | :falling and identical(toss.flight_seconds(), moment)
   }
-  // A paused throw stays still until the player moves it.
-  claim every method except [step, go_on, finish] {
+  // A paused throw stays still until the player moves it. Stepping and skipping use end_phase.
+  claim every method except [step, go_on, finish, end_phase] {
     if old @is_paused() { identical(self, old self) }
   }
   // What it opened with is never swapped, and only a launch changes the list of throws.
@@ -167,6 +169,8 @@ pub type Sitting {
     identical(@target, old @target) and @recalled == old @recalled
   }
   claim every method except [launch] { @throws == old @throws }
+  // Nothing changes the path of a throw that has left the hand.
+  claim every method except [launch] { identical(@toss?.flight, old @toss?.flight) }
   // Nothing takes a throw back to an earlier phase, where it would light up or be cut out again.
   claim every method except [launch] { Int(@phase()) >= Int(old @phase()) }
 
@@ -238,7 +242,8 @@ pub fn Sitting.advance(edit self, seconds: F64) {
 // Stops the object just where it is.
 pub fn Sitting.pause(edit self) {
   claim if old @can_pause() { @is_paused() } else { identical(self, old self) }
-  claim identical(@toss?.pose(), old @toss?.pose()) and @phase() == old @phase()
+  claim identical(@toss?.flight_seconds(), old @toss?.flight_seconds())
+  claim @phase() == old @phase()
   claim @cutouts_owed() == old @cutouts_owed()
 
   if @can_pause() and edit @toss is some(toss) { toss.paused_at = toss.flight_seconds() }
