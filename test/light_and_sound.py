@@ -1,15 +1,8 @@
 #!/usr/bin/env python3
 """Plays the built site in Chromium, to check what page tests can't: how it looks and sounds."""
-import functools
-import http.server
-import json
-import os
-import shutil
-import subprocess
-import tempfile
-import threading
-import time
 import unittest
+
+from chromium import BrowserTest
 
 FRAME_MS = 80
 THROW_MS = 5000
@@ -17,14 +10,13 @@ THROW_MS = 5000
 # In levels of gray. A flash lifts the room by about 40, and all that moves in it by under 4.
 FLASH_RISE = 6
 
-# This runs before the page's own script. The test deals out the frames, and moves the style
-# sheets' animations along with them, so that a slow machine sees the same ones as a fast one.
+# The test deals out the frames, and moves the style sheets' animations along with them, so that a
+# slow machine sees the same ones as a fast one.
 PROBE = """
 const waiting = new Map();
 let now = 0, lastId = 0;
 window.requestAnimationFrame = call => (waiting.set(++lastId, call), lastId);
 window.cancelAnimationFrame = id => waiting.delete(id);
-window.settle = () => new Promise(done => setTimeout(done));
 window.nextFrame = ms => {
   now += ms;
   for (const animation of document.getAnimations()) animation.currentTime += ms;
@@ -68,91 +60,15 @@ AudioScheduledSourceNode.prototype.start = function (...when) {
   tones += 1;
   return start.apply(this, when);
 };
-
-window.control = label => [...document.querySelectorAll("button, input")].find(
-  it => (it.ariaLabel ?? (it.querySelector(".title") ?? it).textContent) == label);
 """
 
 
-class QuietFiles(http.server.SimpleHTTPRequestHandler):
-    def log_message(self, *_):
-        pass
-
-
-class PageTest(unittest.TestCase):
-    """Gives each test a fresh browser, which it drives by the DevTools protocol."""
-
-    def setUp(self):
-        files = functools.partial(QuietFiles, directory=os.environ["SITE"])
-        server = http.server.ThreadingHTTPServer(("127.0.0.1", 0), files)
-        threading.Thread(target=server.serve_forever, daemon=True).start()
-        self.addCleanup(server.server_close)
-        self.addCleanup(server.shutdown)
-        self.address = f"http://127.0.0.1:{server.server_port}/"
-        self.start_chromium()
-        self.send("Page.enable")
-        self.send("Emulation.setDeviceMetricsOverride",
-                  width=640, height=400, deviceScaleFactor=1, mobile=False)
-        self.send("Page.addScriptToEvaluateOnNewDocument", source=PROBE)
-        self.load()
-
-    def start_chromium(self):
-        names = [os.environ.get("CHROME"), os.environ.get("CHROME_PATH"), "chromium", "google-chrome"]
-        program = next(filter(shutil.which, filter(None, names)))
-        profile = tempfile.mkdtemp()
-        self.addCleanup(shutil.rmtree, profile, ignore_errors=True)
-
-        # Chromium reads commands from descriptor 3 and answers on 4. It quits when they're closed.
-        self.chromium = subprocess.Popen(
-            ["sh", "-c", 'exec "$@" 3<&0 4>&1 >/dev/null 2>&1', "sh", program, "--headless",
-             "--no-sandbox", "--mute-audio", "--remote-debugging-pipe",
-             f"--user-data-dir={profile}"],
-            stdin=subprocess.PIPE, stdout=subprocess.PIPE)
-        self.addCleanup(self.chromium.communicate)
-        self.session, self.unread = {}, b""
-        target = self.send("Target.createTarget", url="about:blank")
-        self.session = self.send("Target.attachToTarget", flatten=True, **target)
-
-    def send(self, method, **params):
-        command = {"id": 1, "method": method, "params": params, **self.session}
-        self.chromium.stdin.write(json.dumps(command).encode() + b"\0")
-        self.chromium.stdin.flush()
-        while "id" not in (reply := self.receive()):
-            pass
-        self.assertNotIn("error", reply)
-        return reply["result"]
-
-    def receive(self):
-        while b"\0" not in self.unread:
-            more = self.chromium.stdout.read1()
-            self.assertTrue(more, "Chromium has quit")
-            self.unread += more
-        message, self.unread = self.unread.split(b"\0", 1)
-        return json.loads(message)
-
-    def js(self, code):
-        reply = self.send(
-            "Runtime.evaluate", expression=code, awaitPromise=True, returnByValue=True, userGesture=True)
-        self.assertNotIn("exceptionDetails", reply)
-        return reply["result"].get("value")
-
-    def wait_until(self, condition):
-        deadline = time.monotonic() + 60
-        while not self.js(condition):
-            self.assertLess(time.monotonic(), deadline, condition)
-            time.sleep(0.05)
+class PageTest(BrowserTest):
+    probe = PROBE
 
     def load(self):
-        self.send("Page.navigate", url=self.address)
-        self.wait_until("!!document.querySelector('.room')")
+        super().load()
         self.send("Animation.setPlaybackRate", playbackRate=0)
-
-    def click(self, label):
-        self.js(f"control({json.dumps(label)}).click(); settle()")
-
-    def set_dial(self, label, value):
-        dial = f"control({json.dumps(label)})"
-        self.js(f"{dial}.value = {value}; {dial}.dispatchEvent(new Event('input', {{bubbles: true}}))")
 
     def play(self, ms):
         for _ in range(ms // FRAME_MS):
@@ -225,8 +141,7 @@ class Light(PageTest):
         self.assertEqual(self.flashes_after("Throw", THROW_MS), 0)
 
     def test_the_shadows_edge_stands_out_all_the_way_round_while_the_flash_holds(self):
-        self.send("Emulation.setDeviceMetricsOverride",
-                  width=1280, height=800, deviceScaleFactor=1, mobile=False)
+        self.resize(1280, 800)
         self.set_dial("Spin", -33)
         self.click("Throw")
         self.play(1280)
@@ -272,10 +187,6 @@ class Study(PageTest):
 
 
 class Opening(PageTest):
-    def choose(self, title):
-        self.click("Album")
-        self.click(title)
-
     def assert_silent_cutout(self):
         self.assertEqual(self.js("document.querySelectorAll('.cutout').length"), 1)
         self.play(1000)
