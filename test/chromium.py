@@ -14,6 +14,9 @@ HELPERS = """
 window.settle = () => new Promise(done => setTimeout(done));
 window.control = label => [...document.querySelectorAll("button, input")].find(
   it => (it.ariaLabel ?? (it.querySelector(".title") ?? it).textContent) == label);
+
+window.box = selector => document.querySelector(selector).getBoundingClientRect();
+window.overlap = (a, b) => a.left < b.right && b.left < a.right && a.top < b.bottom && b.top < a.bottom;
 """
 
 
@@ -91,9 +94,10 @@ class BrowserTest(unittest.TestCase):
         self.send("Page.navigate", url=self.address)
         self.wait_until("!!document.querySelector('.room')")
 
-    def resize(self, width, height):
+    def resize(self, width, height, is_phone=False):
+        self.send("Emulation.setTouchEmulationEnabled", enabled=is_phone)
         self.send("Emulation.setDeviceMetricsOverride",
-                  width=width, height=height, deviceScaleFactor=1, mobile=False)
+                  width=width, height=height, deviceScaleFactor=1, mobile=is_phone)
 
     def click(self, label):
         self.js(f"control({json.dumps(label)}).click(); settle()")
@@ -105,3 +109,6 @@ class BrowserTest(unittest.TestCase):
     def choose(self, title):
         self.click("Album")
         self.click(title)
+
+    def texts(self, selector):
+        return self.js(f"[...document.querySelectorAll({json.dumps(selector)})].map(it => it.textContent)")

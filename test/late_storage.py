@@ -1,0 +1,120 @@
+#!/usr/bin/env python3
+"""Plays the built site with storage that doesn't answer, which page tests can't imitate."""
+import json
+import time
+import unittest
+
+from chromium import BrowserTest
+
+NOTICE = "Your album hasn’t loaded. New throws aren’t saved yet."
+DIALS = ["Height", "Reach", "Swing", "Tilt", "Spin"]
+
+PROBE = """
+// While storage is stalled, the page doesn't hear that its database has opened.
+let fault = sessionStorage.fault;
+const unheard = [], open = IDBFactory.prototype.open;
+IDBFactory.prototype.open = function (...args) {
+  const request = open.apply(this, args);
+  request.addEventListener("success", event => {
+    if (fault == "stalled") event.stopImmediatePropagation(), unheard.push(request);
+  });
+  return request;
+};
+
+window.answer = () => {
+  fault = "";
+  for (const request of unheard.splice(0)) request.dispatchEvent(new Event("success"));
+};
+
+window.asksBeforeLeaving = () => !dispatchEvent(new Event("beforeunload", {cancelable: true}));
+
+// Everything that the page has said of its album, however briefly: the stars, and whether the
+// notice was with them.
+window.said = [];
+new MutationObserver(() => {
+  const tally = document.querySelector(".tally");
+  const now = tally && [tally.textContent, !!document.querySelector("main .unloaded")];
+  if (now && `${now}` != `${said.at(-1)}`) said.push(now);
+}).observe(document, {subtree: true, childList: true, characterData: true});
+"""
+
+
+class SixStars(BrowserTest):
+    """Starts each test with six stars saved."""
+    probe = PROBE
+
+    def setUp(self):
+        super().setUp()
+        self.throw(Spin=-36)
+        self.choose("The Last Drop")
+        self.throw(Spin=53)
+
+    def launch(self, **dials):
+        for label, value in dials.items():
+            self.set_dial(label, value)
+        self.click("Throw")
+
+    def throw(self, **dials):
+        self.launch(**dials)
+        self.click("Skip ahead")
+
+    def reload(self, fault=""):
+        self.wait_until("!asksBeforeLeaving()")
+        self.js(f"sessionStorage.fault = '{fault}'")
+        self.load()
+
+    def answer(self):
+        self.js("answer()")
+        self.wait_until("!document.querySelector('.unloaded')")
+
+    def sitting(self):
+        dials = [int(self.js(f"control('{label}').value")) for label in DIALS]
+        return self.texts(".caption"), dials, self.texts(".seal text")
+
+
+class Stalled(SixStars):
+    def test_an_ordinary_visit_never_shows_the_notice(self):
+        self.reload()
+        time.sleep(2.5)
+        self.assertEqual(self.js("said"), [["6 of 36 stars", False]])
+
+    def test_the_notice_stays_and_is_in_the_album_too(self):
+        self.reload("stalled")
+        self.assertEqual(self.texts(".caption"), ["The High Kick"])
+        self.assertEqual(self.texts(".unloaded"), [NOTICE])
+        time.sleep(15)
+        self.click("Album")
+        self.assertEqual(self.texts("main .unloaded, dialog .unloaded"), [NOTICE, NOTICE])
+
+    def assert_in_sight(self, selectors):
+        self.assertEqual(self.js(f"""{json.dumps(selectors)}.filter((selector, _, all) => {{
+          const it = box(selector);
+          return it.top < 0 || it.left < 0 || it.bottom > innerHeight || it.right > innerWidth
+            || it.height == 0 || all.some(other => other != selector && overlap(it, box(other)));
+        }})"""), [])
+
+    def test_the_notice_is_on_the_first_screen_and_covers_nothing(self):
+        self.reload("stalled")
+        self.assertEqual(self.texts(".unloaded"), [NOTICE])
+        dials = [f"input[aria-label={label}]" for label in DIALS]
+        for size in [(1280, 800, False), (390, 800, True), (667, 375, True)]:
+            self.resize(*size)
+            self.assert_in_sight([".unloaded", ".glare", ".profile", "#throw", *dials])
+            self.click("Album")
+            self.assert_in_sight(["dialog .unloaded", "dialog h2"])
+            self.click("Close")
+
+    def test_a_late_answer_keeps_the_old_throws_and_the_new(self):
+        self.reload("stalled")
+        self.choose("The Anteater")
+        self.throw(Swing=90, Spin=42)
+        anteater = (["The Anteater"], [110, 560, 90, 0, 42], ["100%"])
+        self.assertEqual((self.sitting(), self.texts(".unloaded")), (anteater, [NOTICE]))
+        self.assertTrue(self.js("asksBeforeLeaving()"))
+        self.answer()
+        self.assertEqual((self.sitting(), self.texts(".tally")), (anteater, ["9 of 36 stars"]))
+        self.reload()
+        self.assertEqual(self.texts(".tally"), ["9 of 36 stars"])
+
+
+unittest.main()
