@@ -14,6 +14,7 @@ PROBE = """
 let fault = sessionStorage.fault;
 const unheard = [], open = IDBFactory.prototype.open;
 IDBFactory.prototype.open = function (...args) {
+  if (fault == "refused") throw new DOMException("Storage is turned off.", "SecurityError");
   const request = open.apply(this, args);
   request.addEventListener("success", event => {
     if (fault == "stalled") event.stopImmediatePropagation(), unheard.push(request);
@@ -115,6 +116,66 @@ class Stalled(SixStars):
         self.assertEqual((self.sitting(), self.texts(".tally")), (anteater, ["9 of 36 stars"]))
         self.reload()
         self.assertEqual(self.texts(".tally"), ["9 of 36 stars"])
+
+
+class Truthful(SixStars):
+    """However storage fails, and whenever it answers, the page has the whole album or says not."""
+
+    def assert_said(self, *totals):
+        """It had the notice and no total, and then just these totals and no notice."""
+        counted = [[f"{total} of 36 stars", False] for total in totals]
+        self.assertEqual(self.js("said"), [["? of 36 stars", True], *counted])
+
+    def test_no_profile_is_called_untried_until_the_album_has_loaded(self):
+        for fault in ["stalled", "refused"]:
+            with self.subTest(fault):
+                self.reload(fault)
+                self.click("Album")
+                self.assertEqual(self.texts(".standing"), ["Not loaded"] * 12)
+                self.assertEqual(self.texts("dialog .unloaded"), [NOTICE])
+                self.assert_said()
+
+    def test_a_throw_is_scored_and_shown_while_storage_is_refused(self):
+        self.reload("refused")
+        self.throw(Spin=-35)
+        self.click("Album")
+        self.assertEqual(self.texts(".standing"), ["89%"] + ["Not loaded"] * 11)
+        self.assert_said()
+
+    def test_an_answer_at_any_point_shows_the_old_stars_at_once_and_a_throws_when_it_is_scored(self):
+        # Each round matches one more profile. Storage answers after the clicks that come first.
+        rounds = [
+            ("The Anteater", dict(Swing=90, Spin=42), [], ["Throw", "Skip ahead"]),
+            ("The Mouse’s View", dict(Swing=90, Spin=24), ["Throw"], ["Skip ahead"]),
+            ("The Cold Shoulder", dict(Tilt=90, Spin=45), ["Throw", "Pause", "Album"], ["Close", "Skip ahead"]),
+        ]
+        for done, (title, dials, before, after) in enumerate(rounds):
+            with self.subTest(before):
+                self.reload("stalled")
+                self.js("window.requestAnimationFrame = () => 0")  # A throw stays where it is.
+                self.choose(title)
+                for label, value in dials.items():
+                    self.set_dial(label, value)
+                for label in before:
+                    self.click(label)
+                self.answer()
+                for label in after:
+                    self.click(label)
+                self.assert_said(6 + 3 * done, 9 + 3 * done)
+        self.reload()
+        self.assertEqual(self.texts(".tally"), ["15 of 36 stars"])
+
+    def test_a_throw_that_ties_with_one_that_has_yet_to_load_does_not_replace_it(self):
+        self.choose("The Anteater")
+        self.throw(Swing=90, Spin=20)
+        earlier = self.sitting()
+        self.reload("stalled")
+        self.choose("The Anteater")
+        self.throw(Swing=-90, Spin=-20)
+        self.assertEqual(self.texts(".seal text"), earlier[2])
+        self.answer()
+        self.reload()
+        self.assertEqual(self.sitting(), earlier)
 
 
 unittest.main()
