@@ -72,10 +72,11 @@ h1 { margin: 0 auto 0 0; color: var(--brass); font-size: 1.5rem; font-style: ita
   header button:not(.icon) { padding-inline: 0.3rem }
 }
 
-/* A narrow bench has the dials first, and room at its end for the Throw button. */
+/* A narrow bench has a row for the notice, then the dials, and room at its end for the Throw button. */
 @media (max-width: 44rem), (min-width: 35rem) and (max-height: 30rem) {
   .bench {
-    grid-template-areas: "arc axis" "spin axis" "cutter cutter" "cuttings cuttings" "globe globe";
+    grid-template-areas:
+      "notice notice" "arc axis" "spin axis" "cutter cutter" "cuttings cuttings" "globe globe";
     grid-template-columns: 50% 50%;
     padding-bottom: 4rem;
   }

@@ -12,6 +12,7 @@ import ./views/cutter { Cutter }
 import ./views/cuttings { Cuttings }
 import ./views/gallery { Gallery }
 import ./views/help { Help }
+import ./views/notice { AlbumNotice }
 import ./views/panel { ClickShield }
 import ./views/playback { Playback }
 import ./views/portrait { Portrait }
@@ -72,6 +73,7 @@ view Page() {
         </div>
       </div>
       <div class="bench">
+        <AlbumNotice/>
         <Controls/>
         <Cutter/>
         <Cuttings/>
@@ -89,7 +91,8 @@ view Masthead() {
     <h1>"The Tumbling Silhouette"</h1>
     <span class="tally">
       <Icon name={icons.star}/>
-      "{game.album.total_stars()} of {book.size * star_scores.size}"
+      if shelf.is_loaded { "{game.album.total_stars()}" } else { "?" }
+      " of {book.size * star_scores.size}"
       <span class="sr-only">" stars"</span>
     </span>
     <button class="ghost" on.click={@shows_album = true}>

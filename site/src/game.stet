@@ -16,9 +16,9 @@ const longest_frame_ms = 100.0
 const stranger_count = 9999
 
 // A throw is saved as it leaves the hand, so it counts even if nobody stays to watch. The album
-// doesn't give its score away before the cutter does.
+// doesn't give its score away before the cutter does. Throws that load meanwhile show at once.
 var album_at_launch = Album()
-pub live album = if @is_throwing { @album_at_launch } else { shelf.album }
+pub live album = if @is_throwing { @album_at_launch.including(shelf.found) } else { shelf.album }
 
 // Play begins once the album has been read, since that decides the first commission.
 pub var is_open = false

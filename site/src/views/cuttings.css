@@ -26,3 +26,7 @@ button {
 
 button:hover { background: var(--walnut) }
 button[aria-current="true"] { border-color: var(--brass) }
+
+@media (max-width: 44rem), (min-width: 35rem) and (max-height: 30rem) {
+  .cuttings { grid-area: cuttings }
+}

@@ -7,6 +7,7 @@ ul {
   list-style: none;
 }
 
+:global(.unloaded) + ul { margin-top: 0.5rem }
 li { margin: 0 }
 .entry { display: grid; justify-items: center; gap: 0.15rem; width: 100%; padding: 0.7rem 0.4rem }
 .entry:hover, .entry[aria-current="true"] { border-radius: 0.6rem; background: #ffffff14 }

@@ -2,12 +2,15 @@
 import icons { Icon }
 import ../game
 import ../rules/commissions { Commission, book }
+import ../shelf
 import ./cameo { Cameo }
+import ./notice { AlbumNotice }
 import ./panel { Panel }
 import ./rating { Stars }
 
 pub view Gallery(on.close) {
   <Panel title="The album" is_wide={true} on.close={on.close()}>
+    <AlbumNotice/>
     <ul class="gallery">
       for commission in book key commission.title {
         <li>
@@ -50,8 +53,10 @@ view Entry(commission: Commission, on.choose) {
       if @best is some(best) {
         <Stars score={best.score}/>
         "{best.score}%"
-      } else {
+      } else if shelf.is_loaded {
         "Not tried"
+      } else {
+        "Not loaded"
       }
     </span>
   </button>
