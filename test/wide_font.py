@@ -54,11 +54,16 @@ class TopRow(BrowserTest):
         for width, height in sizes:
             self.resize(width, height, is_phone=True)
             for fault in self.js(f"faults({width})"):
-                found.setdefault(fault, []).append((width, height))
+                found.setdefault(f"{fault} at {height} high", []).append(width)
         return found
 
     def test_it_is_one_row_on_common_phones(self):
         self.assert_one_row([(360, 640), (375, 667), (390, 800), (412, 800)])
+
+    def test_it_is_one_row_at_every_width_upright_or_sideways(self):
+        # From 760 up there's room to spare, and no style of the row changes.
+        widths = [*range(360, 760), 900, 1280]
+        self.assert_one_row([(width, height) for height in [375, 800] for width in widths])
 
 
 unittest.main()
