@@ -67,8 +67,9 @@ h1 { margin: 0 auto 0 0; color: var(--brass); font-size: 1.5rem; font-style: ita
   .open-study { min-height: 0; padding: 0.2rem 0.4rem; font-size: 0.85rem }
 }
 
-/* On the narrowest phones the buttons close up, to leave the sound switch its place in their row. */
-@media (max-width: 24rem) {
+/* On a narrow phone the row closes up, to leave the sound switch its place even in a wide font. */
+@media (max-width: 27rem) {
+  .tally, header button:not(.icon) { font-size: clamp(0.85rem, 3.85vw, 1rem) }
   header button:not(.icon) { padding-inline: 0.3rem }
 }
 
@@ -122,7 +123,7 @@ h1 { margin: 0 auto 0 0; color: var(--brass); font-size: 1.5rem; font-style: ita
 /* When it's sideways the bench is beside the room. */
 @media (min-width: 35rem) and (max-height: 30rem) {
   header { flex-wrap: nowrap; gap: 0.25rem; height: 2.75rem; min-height: 0; padding: 0 0.75rem }
-  h1 { width: auto; font-size: 1.15rem; white-space: nowrap }
+  h1 { width: auto; font-size: 1.15rem; line-height: 1 }
   .tally { margin-right: 0.5rem }
 
   main {
