@@ -25,12 +25,12 @@ h1 { margin: 0 auto 0 0; color: var(--brass); font-size: 1.5rem; font-style: ita
     #1f3d38;
 }
 
-/* The columns are as wide as the two drawings, so that both are drawn at one scale. The room
-   shrinks in a low window, to keep the controls in sight. The variables say where the screen's
-   center is from the frame's, in the drawings' units. */
+/* The room shrinks in a low window, to keep the controls in sight. The variables say where the
+   screen's center is from the frame's, and how large a unit of the stage is, in the frame's units. */
 .room {
-  --screen-x: -640px;
-  --screen-y: 20px;
+  --screen-x: -723.3px;
+  --screen-y: 65px;
+  --screen-scale: 0.833;
   position: relative;
   display: grid;
   grid-template-columns: 900fr 380fr;
@@ -96,8 +96,9 @@ h1 { margin: 0 auto 0 0; color: var(--brass); font-size: 1.5rem; font-style: ita
   }
 
   .room {
-    --screen-x: 0px;
-    --screen-y: 400px;
+    --screen-x: -76.5px;
+    --screen-y: 449.4px;
+    --screen-scale: 0.765;
     display: flex;
     flex-direction: column-reverse;
     align-items: center;

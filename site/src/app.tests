@@ -211,7 +211,7 @@ test "a perfect cutout lands exactly on the profile, whatever its size" {
 
 test "a cutout is cut where the shadow froze, and sets off from the hole that it leaves" {
   tab = open_quietly()
-  tab.resize(1280, 800)
+  tab.resize(each(390, 1280), 800)
   tab.type("Height", "150")
   tab.click("Throw")
   wait(2s)

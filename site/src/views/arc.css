@@ -9,7 +9,7 @@
 .knob { fill: var(--brass); stroke: #5c4318; stroke-width: 2; transition: scale 0.15s }
 .handle:hover .knob { scale: 1.2 }
 .arrows { fill: #3d2a0c }
-text { fill: #4a3410; font-size: 17px; font-style: italic; text-anchor: middle }
+text { fill: #4a3410; font-size: 20px; font-style: italic; text-anchor: middle }
 
 /* The knob mustn't hide the pose that it's often right in front of. */
 .cutters-pose ~ .handle:not(:hover) { opacity: 0.5 }

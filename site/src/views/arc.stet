@@ -33,7 +33,7 @@ pub view Arc(on.grab: PointerEvent) {
       on.pointerdown={if event.button == 0 { on.grab(event) }}
       on.pointermove={}
     >
-      <circle r="44" fill="transparent"/>
+      <circle r="53" fill="transparent"/>
       <circle class="knob" r="14"/>
       <path class="arrows" d="M0-10l4 5h-8zM0 10l4-5h-8zM-10 0l5 4v-8zM10 0l-5 4v-8z"/>
     </g>

@@ -22,7 +22,7 @@ test "the ghosts stand a third and two thirds of the way to the beam" {
   tab = open_quietly()
   tab.type("Spin", "0")
   start = tab.bounding_box(css(".object")).x
-  distance = tab.bounding_box(css(".stage")).width * 336.0 / 900.0
+  distance = tab.bounding_box(css(".stage")).width * 336.0 / 1080.0
   for third in 1..=2 {
     ghost = tab.bounding_box(css(".ghost-pose:nth-of-type({third})"))
     expect ((ghost.x - start) / distance).is_near(F64(third) / 3.0, 0.03)
@@ -51,17 +51,17 @@ test "a finger on the wallpaper scrolls the page, and one on the knob drags it" 
   expect not swipe_scrolls(tab, 0, 0) and dial_values(tab) == "170 560 0 0 20"
 }
 
-// The knob starts at the stage's origin, and can be taken hold of from 44 units away. A finger has
+// The knob starts at the stage's origin, and can be taken hold of from 53 units away. A finger has
 // some width, so the browser may count one that lands just outside that as being on it.
 test "wherever a swipe starts on the stage, it either drags the knob or scrolls, and never both" {
   set_time_limit(120s)
   (width, height) = each((667, 375), (390, 700))
   tab = open_phone(width, height)
-  for x in [-340.0, -110.0, -38.0, 0.0, 52.0, 400.0] {
-    for y in [-120.0, 0.0, 38.0, 52.0, 215.0] {
+  for x in [-340.0, -110.0, -46.0, 0.0, 62.0, 400.0] {
+    for y in [-120.0, 0.0, 46.0, 62.0, 215.0] {
       has_scrolled = swipe_scrolls(tab, x, y)
       expect has_scrolled == (dial_values(tab) == "110 560 0 0 20")
-      expect has_scrolled == (x.hypot(y) > 44.0) or 44.0 < x.hypot(y) < 70.0
+      expect has_scrolled == (x.hypot(y) > 53.0) or 53.0 < x.hypot(y) < 84.0
       if not has_scrolled { tab.reload() }
       tab.scroll_by(css(".stage"), 0, -2000)
     }
@@ -70,7 +70,7 @@ test "wherever a swipe starts on the stage, it either drags the knob or scrolls,
 
 // The stage's coordinates for a distance in the window's pixels.
 fn in_units(tab: BrowserTab, pixels: F64) -> F64 {
-  pixels * 900.0 / tab.bounding_box(css(".stage")).width
+  pixels * 1080.0 / tab.bounding_box(css(".stage")).width
 }
 
 test "the knob doesn't jump when it's grabbed off center" {

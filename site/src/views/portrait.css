@@ -7,7 +7,11 @@
 text { fill: var(--ink); text-anchor: middle }
 .caption { font-size: 19px; font-style: italic }
 
-.carried { translate: calc(var(--away) * var(--screen-x)) calc(var(--away) * var(--screen-y)) }
+.carried {
+  translate: calc(var(--away) * var(--screen-x)) calc(var(--away) * var(--screen-y));
+  scale: calc(1 + var(--away) * (var(--screen-scale) - 1));
+}
+
 .cutout { fill: var(--red-paper); stroke: #ff8d70; stroke-width: 0.8; stroke-linejoin: round }
 
 .seal { fill: #a32c20 }

@@ -6,5 +6,5 @@
 
 /* One line or the other stands out, whatever color is behind them. */
 .edge { fill: none; stroke-linejoin: round }
-.dark-line { stroke: var(--ink); stroke-width: 4 }
-.bright-line { stroke: #fff6d8; stroke-width: 1.6 }
+.dark-line { stroke: var(--ink); stroke-width: 4.8 }
+.bright-line { stroke: #fff6d8; stroke-width: 1.9 }

@@ -8,8 +8,12 @@ import ./arc { Arc }
 import ./scenery { Cushions, Hand, Lantern }
 import ./screen { Screen, ShadowsEdge }
 
-const width = 900.0
-const height = 500.0
+// It holds every legal throw of every object, and those land well to the right of the beam. If this
+// changes, so does the screen's place in app.css.
+const left = -440.0
+const top = -350.0
+const width = 1080.0
+const height = 600.0
 const held: Pose = Pose { turn: Rotation.identity(), at: xyz(hand.x, hand.y, 0) }
 
 // The screen is farther away than the throw, so it appears a little higher.
@@ -44,7 +48,7 @@ pub view Stage() {
 
   <svg
     class="stage"
-    viewBox="{-width / 2.0} {-height / 2.0} {width} {height}"
+    viewBox="{left} {top} {width} {height}"
     role="img"
     aria-label="The {game.commission.object.noun}, the lamp and the paper screen"
     on.pointermove={drag(event)}
