@@ -244,3 +244,18 @@ test "in a window of any shape, the buttons and the time are in the room, clear 
     }
   }
 }
+
+test "the focus passes from Pause to Throw as the throw ends, so that Enter throws again" {
+  set_time_limit(120s)
+  tab = high_kick(Throw {}).tab
+  for label in ["Throw", "Pause", "Go on"] { tab.press_in(label, "enter") }
+  wait(6s)
+  expect tab.is_focused("Throw")
+  tab.press("enter")
+  tab.click("Pause")
+  tab.press_in("Back", "p")
+  expect tab.is_focused("Pause")
+  tab.focus("Spin")
+  wait(6s)
+  expect tab.is_focused("Spin") and tab.count(css(".cuttings li")) == 2
+}
