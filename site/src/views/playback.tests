@@ -259,3 +259,75 @@ test "the focus passes from Pause to Throw as the throw ends, so that Enter thro
   wait(6s)
   expect tab.is_focused("Spin") and tab.count(css(".cuttings li")) == 2
 }
+
+// Each way for a throw's buttons to change or go.
+type Turn = p_key | p_on_cushions | skip | landing | landing_behind_help | another_profile
+
+fn Turn.take_in(self, tab: BrowserTab) {
+  match self {
+    :p_key => tab.press("p")
+    :p_on_cushions => {
+      for key in List.filled(22, ".") + ["p"] { tab.press(key) }
+    }
+    :skip => tab.press("t")
+    :landing => wait(3s)
+    :landing_behind_help => {
+      tab.press("?")
+      wait(3s)
+      tab.press("escape")
+    }
+    :another_profile => {
+      tab.press("a")
+      tab.press_in(css("li:last-child .entry"), "enter")
+    }
+  }
+}
+
+// Throws, and puts the focus on a control. It pauses first, unless that control is Pause.
+fn throw_and_focus(tab: BrowserTab, label: Str) {
+  tab.press("t")
+  if label != "Pause" { tab.press("p") }
+  tab.focus(label)
+}
+
+test "however a button goes, its focus passes to Pause, Go on or Throw, and no other focus moves" {
+  set_time_limit(120s)
+  label = each("Pause", "Go on", "Back", "Forward", "Spin")
+  tab = high_kick(Throw {}).tab
+  for turn in Turn.all {
+    throw_and_focus(tab, label)
+    turn.take_in(tab)
+    heirs = [label, "Pause", "Go on", css("#throw")].filter(heir => tab.is_visible(heir))
+    expect tab.is_focused(heirs[0])
+    if tab.is_visible("Skip ahead") { tab.press("t") }
+  }
+}
+
+test "the focus passes without scrolling, even to a button that's out of sight" {
+  set_time_limit(120s)
+  (width, height, scroll, label, turn, heir) = each(
+    (1280, 490, 0.0, "Pause", Turn.landing, "Skip ahead"),
+    (1280, 490, 0.0, "Forward", Turn.p_on_cushions, "Skip ahead"),
+    (520, 520, 2000.0, "Back", Turn.p_key, "Pause"),
+    (520, 520, 2000.0, "Pause", Turn.p_key, "Go on"),
+  )
+
+  tab = high_kick(Throw {}).tab
+  tab.resize(width, height)
+  throw_and_focus(tab, label)
+  tab.scroll_by(css(".stage"), 0, scroll)
+  top = tab.bounding_box(css("h1")).y
+  turn.take_in(tab)
+  expect tab.is_focused(heir) and tab.bounding_box(css("h1")).y == top
+  expect not 0.0 < tab.bounding_box(heir).y < F64(height)
+}
+
+test "an Enter that's held on Go on doesn't go on to skip the throw" {
+  tab = high_kick(Throw {}).tab
+  throw_and_focus(tab, "Go on")
+  for _ in 0..22 { tab.press(".") }
+  tab.key_down("enter")
+  tab.key_repeat("enter")
+  tab.key_up("enter")
+  expect tab.is_focused("Skip ahead")
+}
