@@ -135,3 +135,48 @@ test "a double click on Next profile doesn't skip one that opens with a star" {
   tab.double_click("Next profile")
   expect tab.texts(css(".caption")) == ["The Last Drop"] and tab.is_visible("Next profile")
 }
+
+fn standings(tab: BrowserTab) -> List<Text> {
+  tab.click("Album")
+  found = tab.texts(css(".standing"))
+  tab.click("Close")
+  found
+}
+
+test "a miss in an earlier release's album counts as no entry, and a real throw takes its place" {
+  tab = open_quietly()
+  album = `{"bests": {"The High Kick": {"throw": {"height": 260}, "score": 100}, `
+    + `"The Last Drop": {"throw": {"spin": 53}, "score": 100}}}`
+  tab.store(:local, "album", album)
+  tab.reload()
+  expect tab.texts(css(".caption, .tally")) == ["3 of 36 stars", "The High Kick"]
+  expect standings(tab)[..2] == ["Not tried", "100%"]
+  throw_with_spin(tab, -35)
+  expect tab.texts(css(".seal text, .tally")) == ["5 of 36 stars", "89%"]
+  tab.reload()
+  choose(tab, "The High Kick")
+  expect tab.value("Spin") == "-35" and tab.texts(css(".seal text")) == ["89%"]
+  expect tab.count(css(".cutout")) == 1 and tab.stored(:local, "album") == album
+}
+
+test "a miss in today's album counts as no entry, and a real throw of its score takes its place" {
+  tab = open_quietly()
+  save(tab, "The High Kick", Throw { height: 260 }, 100)
+  tab.reload()
+  expect tab.texts(css(".tally")) == ["0 of 36 stars"]
+  throw_with_spin(tab, -36)
+  expect tab.texts(css(".seal text, .tally")) == ["3 of 36 stars", "100%"]
+  tab.reload()
+  choose(tab, "The High Kick")
+  expect tab.value("Spin") == "-36" and tab.texts(css(".seal text")) == ["100%"]
+  expect tab.count(css(".cutout")) == 1
+}
+
+test "a real throw in an earlier release's album keeps its score, whatever it would earn today" {
+  tab = open_quietly()
+  tab.store(:local, "album", `{"bests": {"The High Kick": {"throw": {}, "score": 90}}}`)
+  tab.reload()
+  expect tab.texts(css(".tally")) == ["2 of 36 stars"] and standings(tab)[0] == "90%"
+  choose(tab, "The High Kick")
+  expect tab.texts(css(".seal text")) == ["34%"] and dial_values(tab) == usual_dials
+}
