@@ -1,6 +1,6 @@
 // What a profile opens with.
 import json
-import test_tabs { BrowserTab, css, wait }
+import test_tabs { BrowserTab, css, open_tab, wait }
 import ./playing { choose, dial_values, open_quietly, throw_with_spin }
 import ./rules/albums { Attempt, Best }
 import ./rules/commissions { book }
@@ -179,4 +179,28 @@ test "a real throw in an earlier release's album keeps its score, whatever it wo
   expect tab.texts(css(".tally")) == ["2 of 36 stars"] and standings(tab)[0] == "90%"
   choose(tab, "The High Kick")
   expect tab.texts(css(".seal text")) == ["34%"] and dial_values(tab) == usual_dials
+}
+
+test "wherever a miss is saved, and whatever its score, the album has the best real throw" {
+  set_time_limit(120s)
+  miss = each(Throw { height: 260 }, Throw { reach: 240 })
+  is_from_earlier_release = each(false, true)
+  for score in [50, 89, 100] {
+    tab = open_tab("/", browser: "{score}")
+    tab.store(:local, "sound", "false")
+    save(tab, "The High Kick", Throw { spin: -33 }, 73)
+    if is_from_earlier_release {
+      best = Best { throw: miss, score }
+      tab.store(:local, "album", json.fill(`{"bests": {"The High Kick": ?}}`, best))
+    } else {
+      save(tab, "The High Kick", miss, score)
+    }
+
+    tab.reload()
+    expect standings(tab)[0] == "73%" and dial_values(tab) == "110 560 0 0 -33"
+    throw_with_spin(tab, -35)
+    tab.reload()
+    choose(tab, "The High Kick")
+    expect standings(tab)[0] == "89%" and dial_values(tab) == "110 560 0 0 -35"
+  }
 }

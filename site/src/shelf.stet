@@ -25,9 +25,9 @@ pub fn keep(attempt: Attempt) {
   if @is_loading { @waiting.push(attempt) } else { save(attempt) }
 }
 
-// A tie keeps the earlier throw, but saves it again in case that failed.
+// A tie is saved again, in case that failed the first time.
 fn save(attempt: Attempt) {
-  @attempts.set(attempt.key(), @attempts.all.get(attempt.key()) else attempt)
+  @attempts.set(attempt.key(), attempt.to_save(@attempts.all.get(attempt.key())))
 }
 
 task catch_up {

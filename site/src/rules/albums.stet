@@ -8,11 +8,25 @@ import ./throws { Throw }
 pub data Best { throw: Throw, score: Percent }
 pub Best is Json
 
+// Only damage can put a miss in an album, and there it counts as no entry.
+fn Best.is_real(self) -> Bool { @throw.passage() == :through }
+
 // A throw as it's saved, by itself. The album is put together from these.
 pub data Attempt { title: Text, best: Best }
 pub Attempt is Json
 
 pub fn Attempt.key(self) -> Text { "{@best.score}/{@title}" }
+
+// What to save under this throw's key, given what's there. A tie keeps the earlier throw.
+pub fn Attempt.to_save(self, earlier: Attempt?) -> Attempt {
+  // Whatever was there, the record ends up with a real throw of this score for this profile.
+  claim result.title == @title and result.best.score == @best.score
+  claim if @best.is_real() { result.best.is_real() }
+  claim result == self or earlier == result
+  claim if earlier is some(tie) and tie.key() == @key() and tie.best.is_real() { result == tie }
+
+  earlier else self
+}
 
 // However saves overlap, one can only replace an equal score for the same profile.
 pub proof fn no_save_replaces_another_score(first: Attempt, second: Attempt) {
@@ -24,7 +38,9 @@ pub proof fn no_save_replaces_another_score(first: Attempt, second: Attempt) {
 pub type Album { bests: Map<Text, Best> = Map() }
   // No score that has been earned is ever lost or lowered.
   claim every method {
-    every title, best in old @bests { @best(title) is some(kept) and kept.score >= best.score }
+    every title, best in old @bests {
+      if best.is_real() { @best(title) is some(kept) and kept.score >= best.score }
+    }
   }
 
 pub Album is Json { is_saved = true }
@@ -35,11 +51,27 @@ pub fn Album.new() -> Album {
   Album {}
 }
 
-pub fn Album.best(self, title: Str) -> Best? { @bests.get(title) }
+// Every score and star is read through this.
+pub fn Album.best(self, title: Str) -> Best? {
+  // It never gives a miss, and any other entry has the score that was saved.
+  claim if result is some(best) {
+    best.throw.passage() == :through and @bests.get(title) == best
+  }
+
+  claim if @bests.get(title) is some(entry) and entry.throw.passage() == :through {
+    result == entry
+  }
+
+  @bests.get(title)
+}
 
 pub fn Album.keep(edit self, title: Str, latest: Best) {
-  claim @best(title)
-    == if old @best(title) is some(best) and best.score >= latest.score { best } else { latest }
+  claim if latest.is_real() {
+    @best(title)
+      == if old @best(title) is some(best) and best.score >= latest.score { best } else { latest }
+  } else {
+    identical(self, old self)
+  }
 
   // Every other profile stays as it was, even one that hasn't been tried.
   claim every other: Text { other == title or @best(other) == (old self).best(other) }
@@ -49,17 +81,21 @@ pub fn Album.keep(edit self, title: Str, latest: Best) {
 }
 
 pub fn Album.including(self, attempts: [Attempt]) -> Album {
-  // In whatever order they come, no score is lost and none is made up.
+  // In whatever order they come, no real throw's score is lost and none is made up.
   claim every attempt in attempts {
-    result.best(attempt.title) is some(kept) and kept.score >= attempt.best.score
+    if attempt.best.is_real() {
+      result.best(attempt.title) is some(kept) and kept.score >= attempt.best.score
+    }
   }
 
   claim every title, best in @bests {
-    result.best(title) is some(kept) and kept.score >= best.score
+    if best.is_real() {
+      result.best(title) is some(kept) and kept.score >= best.score
+    }
   }
 
   claim every title, best in result.bests {
-    @best(title) == best or attempts.has(Attempt { title, best })
+    @bests.get(title) == best or attempts.has(Attempt { title, best })
   }
 
   var album = self
@@ -81,7 +117,8 @@ fn read_entry(entry: json.RawJson) -> Best? { json.try_decode<Best>(entry.text()
 fn DamagedAlbum.readable_part(self) -> Album {
   // Each profile has just what its own entry says, whatever is wrong with the others.
   claim every title: Text {
-    result.best(title) == if @bests.get(title) is some(entry) { read_entry(entry) } else { none }
+    said = if @bests.get(title) is some(entry) { read_entry(entry) } else { none }
+    result.best(title) == if said?.is_real() == true { said } else { none }
   }
 
   var album = Album()
