@@ -23,9 +23,15 @@ pub fn Attempt.to_save(self, earlier: Attempt?) -> Attempt {
   claim result.title == @title and result.best.score == @best.score
   claim if @best.is_real() { result.best.is_real() }
   claim result == self or earlier == result
-  claim if earlier is some(tie) and tie.key() == @key() and tie.best.is_real() { result == tie }
+  claim if earlier is some(tie) and tie.title == @title and tie.best.score == @best.score {
+    if tie.best.is_real() { result == tie }
+  }
 
-  earlier else self
+  if earlier is some(saved) and saved.key() == @key() and saved.best.is_real() {
+    saved
+  } else {
+    self
+  }
 }
 
 // However saves overlap, one can only replace an equal score for the same profile.
@@ -58,11 +64,12 @@ pub fn Album.best(self, title: Str) -> Best? {
     best.throw.passage() == :through and @bests.get(title) == best
   }
 
-  claim if @bests.get(title) is some(entry) and entry.throw.passage() == :through {
-    result == entry
+  claim if @bests.get(title) is some(saved) and saved.throw.passage() == :through {
+    result == saved
   }
 
-  @bests.get(title)
+  entry = try @bests.get(title)
+  if entry.is_real() { entry } else { none }
 }
 
 pub fn Album.keep(edit self, title: Str, latest: Best) {
@@ -76,6 +83,7 @@ pub fn Album.keep(edit self, title: Str, latest: Best) {
   // Every other profile stays as it was, even one that hasn't been tried.
   claim every other: Text { other == title or @best(other) == (old self).best(other) }
 
+  if not latest.is_real() { return }
   if @best(title) is some(best) and best.score >= latest.score { return }
   @bests[title] = latest
 }
