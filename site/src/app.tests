@@ -1,5 +1,7 @@
 import test_tabs { BrowserTab, becomes_true, css, open_tab, wait }
-import ./playing { choose, copy_the_cutter, open_quietly, throw_with_spin }
+import ./playing {
+  choose, copy_the_cutter, hold_key, open_quietly, throw_and_skip, throw_with_spin,
+}
 
 with test_tabs
 
@@ -80,12 +82,7 @@ test "the keys do what the help says" {
 
 test "a held key throws once, and takes one hint" {
   tab = open_quietly()
-  for key in ["h", "t"] {
-    tab.key_down(key)
-    tab.key_repeat(key)
-    tab.key_up(key)
-  }
-
+  for key in ["h", "t"] { hold_key(tab, key) }
   expect tab.is_visible("Copy the arc and axis") and tab.is_visible("Up it goes…")
 }
 
@@ -111,8 +108,7 @@ test "the page fits a phone, a tablet and a laptop" {
   tab = open_tab("/")
   tab.resize(each(340, 390, 720, 900, 1130, 1280), 800)
   tab.type("Spin", "120")
-  tab.click("Throw")
-  tab.click("Skip ahead")
+  throw_and_skip(tab)
   for part in ["html", ".arc", ".axis", ".spin", ".cutter"] {
     expect not tab.overflows_horizontally(css(part))
   }
@@ -204,8 +200,7 @@ test "a perfect cutout lands exactly on the profile, whatever its size" {
   tab = open_quietly()
   choose(tab, each("The Llama", "The Garden Gnome"))
   copy_the_cutter(tab)
-  tab.click("Throw")
-  tab.click("Skip ahead")
+  throw_and_skip(tab)
   expect is_same_place(place_of(tab, ".cutout"), place_of(tab, ".profile"))
 }
 

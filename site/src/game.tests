@@ -1,6 +1,6 @@
 import random
 import test_tabs { BrowserTab, css, wait }
-import ./playing { choose, open_quietly, throw_with_spin }
+import ./playing { choose, invite_a_stranger, open_quietly, set_dials, standings, throw_with_spin }
 import ./rules/grades { stars }
 import ./rules/silhouettes { Percent }
 
@@ -88,18 +88,15 @@ test "whatever befalls two tabs, the album has the best of all their throws" {
 
     // A spin that's this near to the cutter's earns from three stars down to none.
     throw = Throw { ..book[place].throw, spin: book[place].throw.spin + dice.below(6) }
-    for dial in Dial.all { tab.type(dial.label, "{dial.reading(throw)}") }
+    set_dials(tab, throw)
     take_turn(tab, 500ms * dice.below(12), Mishap.all[dice.below(Mishap.all.size)])
     scores[place].push(book[place].target().score(throw) else panic("it crosses the beam"))
     total = scores.sum(earned => stars(earned.max() else 0))
     expect tabs.all(either => either.texts(css(".tally")) == ["{total} of 36 stars"])
   }
 
-  standings = scores.map(earned => earned.max().map(best => "{best}%") else "Not tried")
-  for tab in tabs {
-    tab.click("Album")
-    expect tab.texts(css(".standing")) == standings
-  }
+  bests = scores.map(earned => earned.max().map(best => "{best}%") else "Not tried")
+  for tab in tabs { expect standings(tab) == bests }
 }
 
 test "How to play costs no stars" {
@@ -136,12 +133,11 @@ test "no control but Throw changes what's saved" {
 
   for key in ["h", "a", "escape", "?", "escape"] { tab.press(key) }
   for title in ["The Llama", "The High Kick"] { choose(tab, title) }
-  tab.click("Album")
-  tab.click("Invite a stranger")
+  invite_a_stranger(tab)
   tab.reload()
   tab.click("Album")
   expect saved_album(tab) == before
-  expect tab.texts(css(".standing")).filter(text => text != "Not tried") == ["100%", "80%"]
+  expect standings(tab).filter(text => text != "Not tried") == ["100%", "80%"]
 }
 
 test "studying saves nothing, even at a spin that would earn three stars" {

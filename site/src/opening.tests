@@ -1,23 +1,15 @@
 // What a profile opens with.
 import json
 import test_tabs { BrowserTab, css, open_tab, wait }
-import ./playing { choose, dial_values, open_quietly, throw_with_spin }
-import ./rules/albums { Attempt, Best }
+import ./playing {
+  choose, cuttings, dial_values, open_quietly, standings, store_attempt, throw_with_spin,
+  usual_dials,
+}
+import ./rules/albums { Best }
 import ./rules/commissions { book }
-import ./rules/silhouettes { Percent }
 import ./rules/throws { Throw }
 
 with test_tabs
-
-const usual_dials = "110 560 0 0 20"
-
-// Saves a throw as another tab would, or a release that scored it differently.
-fn save(tab: BrowserTab, title: Str, throw: Throw, score: Percent) {
-  attempt = Attempt { title, best: Best { throw, score } }
-  tab.store_file("attempts/{attempt.key()}", json.encode(attempt).bytes)
-}
-
-fn cuttings(tab: BrowserTab) -> List<Text> { tab.texts(css(".cuttings li span")) }
 
 fn is_still(tab: BrowserTab) -> Bool {
   tab.count(css(".flash, .flashing, .shadow, .scissors")) == 0 and tab.is_visible("Throw")
@@ -69,7 +61,12 @@ test "Next profile opens with all five dials of its best throw, even in the midd
   tab = open_quietly()
   throw_with_spin(tab, -36)
   if each(false, true) { tab.click("Throw") }
-  save(tab, "The Last Drop", Throw { height: 140, reach: 480, swing: 40, tilt: -9, spin: 3 }, 40)
+  store_attempt(
+    tab,
+    "The Last Drop",
+    Throw { height: 140, reach: 480, swing: 40, tilt: -9, spin: 3 },
+    40,
+  )
   tab.click("Next profile")
   always(() => is_still(tab), () => wait(5s))
   expect dial_values(tab) == "140 480 40 -9 3" and tab.count(css(".cutout, .cuttings li")) == 2
@@ -78,20 +75,19 @@ test "Next profile opens with all five dials of its best throw, even in the midd
 test "the cutout has today's score, and the album keeps the one that was saved" {
   (spin, saved, today, has_star) = each((-36, 60, 100, true), (20, 90, 34, false))
   tab = open_quietly()
-  save(tab, "The High Kick", Throw { spin }, saved)
+  store_attempt(tab, "The High Kick", Throw { spin }, saved)
   choose(tab, "The Llama")
   choose(tab, "The High Kick")
   expect tab.texts(css(".score")) == ["{today}% overlap"]
   expect tab.is_visible("Next profile") == has_star
   expect tab.stored_file("attempts/{today}/The High Kick") is none
-  tab.click("Album")
-  expect tab.texts(css(".standing")).first() == "{saved}%"
+  expect standings(tab).first() == "{saved}%"
 }
 
 test "Next profile moves on from the last profile, whose star the album doesn't know of" {
   tab = open_quietly()
   for place, commission in book {
-    save(tab, commission.title, commission.throw, if place == 3 { 74 } else { 100 })
+    store_attempt(tab, commission.title, commission.throw, if place == 3 { 74 } else { 100 })
   }
 
   tab.reload()
@@ -102,7 +98,7 @@ test "Next profile moves on from the last profile, whose star the album doesn't 
 
 test "a saved throw that misses the beam isn't brought back" {
   tab = open_quietly()
-  save(tab, "The High Kick", Throw { height: 260, spin: -36 }, 50)
+  store_attempt(tab, "The High Kick", Throw { height: 260, spin: -36 }, 50)
   tab.reload()
   expect dial_values(tab) == usual_dials and tab.count(css(".cutout, .cuttings li, .score")) == 0
 }
@@ -130,17 +126,10 @@ test "choosing the profile that's already open keeps its dials and its cutouts" 
 
 test "a double click on Next profile doesn't skip one that opens with a star" {
   tab = open_quietly()
-  save(tab, "The Last Drop", Throw { spin: 53 }, 74)
+  store_attempt(tab, "The Last Drop", Throw { spin: 53 }, 74)
   throw_with_spin(tab, -36)
   tab.double_click("Next profile")
   expect tab.texts(css(".caption")) == ["The Last Drop"] and tab.is_visible("Next profile")
-}
-
-fn standings(tab: BrowserTab) -> List<Text> {
-  tab.click("Album")
-  found = tab.texts(css(".standing"))
-  tab.click("Close")
-  found
 }
 
 test "a miss in an earlier release's album counts as no entry, and a real throw takes its place" {
@@ -161,7 +150,7 @@ test "a miss in an earlier release's album counts as no entry, and a real throw 
 
 test "a miss in today's album counts as no entry, and a real throw of its score takes its place" {
   tab = open_quietly()
-  save(tab, "The High Kick", Throw { height: 260 }, 100)
+  store_attempt(tab, "The High Kick", Throw { height: 260 }, 100)
   tab.reload()
   expect tab.texts(css(".tally")) == ["0 of 36 stars"]
   throw_with_spin(tab, -36)
@@ -188,12 +177,12 @@ test "wherever a miss is saved, and whatever its score, the album has the best r
   for score in [50, 89, 100] {
     tab = open_tab("/", browser: "{score}")
     tab.store(:local, "sound", "false")
-    save(tab, "The High Kick", Throw { spin: -33 }, 73)
+    store_attempt(tab, "The High Kick", Throw { spin: -33 }, 73)
     if is_from_earlier_release {
       best = Best { throw: miss, score }
       tab.store(:local, "album", json.fill(`{"bests": {"The High Kick": ?}}`, best))
     } else {
-      save(tab, "The High Kick", miss, score)
+      store_attempt(tab, "The High Kick", miss, score)
     }
 
     tab.reload()

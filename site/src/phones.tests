@@ -1,11 +1,9 @@
 // What's in sight on a phone, upright or sideways.
 import test_tabs { BoundingBox, BrowserTab, css, wait }
-import ./playing { dial_values, open_phone }
+import ./playing { dial_values, double_tap, finished_album, open_phone, usual_dials }
 import ./rules/dials { Dial }
 
 with test_tabs
-
-const finished_album: Str = embed "rules/finished-album.json"
 
 data Phone { tab: BrowserTab, width: F64, height: F64 }
 
@@ -66,7 +64,7 @@ test "a swipe up from the profile or from a dial scrolls the page, and changes n
     tab.finger_down(target, 10, 16)
     tab.finger_move(target, 10, -70)
     tab.finger_up()
-    expect tab.bounding_box(css(".bench")).y < top and dial_values(tab) == "110 560 0 0 20"
+    expect tab.bounding_box(css(".bench")).y < top and dial_values(tab) == usual_dials
     tab.scroll_by(css(".stage"), 0, -2000)
   }
 }
@@ -110,16 +108,6 @@ test "the whole study is in sight at once, whether or not its spin has been thro
   expect tab.count(css("dialog")) == 0
 }
 
-// Both taps land on the spot where a control is now, whatever the first one puts there.
-fn double_tap(tab: BrowserTab, target: Str) {
-  (box, page) = (tab.bounding_box(target), tab.bounding_box(css("html")))
-  for _ in 0..2 {
-    tab.finger_down(css("html"), box.x + box.width / 2.0, box.y + box.height / 2.0 - page.y)
-    tab.finger_up()
-    wait(100ms)
-  }
-}
-
 test "a paused throw's buttons are in sight with the room, and take quick taps as they're meant" {
   set_time_limit(120s)
   phone = each_phone()
@@ -127,7 +115,7 @@ test "a paused throw's buttons are in sight with the room, and take quick taps a
   tab.set_frame_rate(10)
   tab.tap("Throw")
   wait(400ms)
-  double_tap(tab, "Pause")
+  double_tap(tab, "Pause", gap: 100ms)
   for distance in [2000.0, -2000.0] {
     tab.scroll_by(css(".stage"), 0, distance)
     expect phone.shows([
@@ -137,9 +125,9 @@ test "a paused throw's buttons are in sight with the room, and take quick taps a
 
   for _ in 0..5 { tab.tap("Back") }
   expect tab.texts(css(".flown")) == ["Paused at 0.00 s"]
-  double_tap(tab, "Forward")
+  double_tap(tab, "Forward", gap: 100ms)
   expect tab.texts(css(".flown")) == ["Paused at 0.10 s"]
-  double_tap(tab, "Go on")
+  double_tap(tab, "Go on", gap: 100ms)
   expect tab.is_visible("Pause") and tab.is_visible("Up it goes…")
 }
 

@@ -1,8 +1,7 @@
 // Reads the stage's drawing back, and works out which moment of a throw it shows.
 import test_tabs { BrowserTab, css }
-import ./playing { choose, open_quietly }
+import ./playing { choose, open_quietly, set_dials }
 import ./rules/bodies { Body }
-import ./rules/dials { Dial }
 import ./rules/flights { Flight }
 import ./rules/geometry { Point, xy }
 import ./rules/objects { Object }
@@ -14,7 +13,7 @@ pub data Scene { tab: BrowserTab, body: Body, flight: Flight }
 pub fn Scene.new(title: Str, object: Object, throw: Throw) -> Scene {
   tab = open_quietly()
   if tab.texts(css(".caption")) != [title] { choose(tab, title) }
-  for dial in Dial.all { tab.type(dial.label, "{dial.reading(throw)}") }
+  set_dials(tab, throw)
   tab.set_frame_rate(10)
   body = object.body()
   Scene { tab, flight: Flight(body, throw), body }

@@ -1,5 +1,5 @@
 import test_tabs { BrowserTab, css }
-import ../playing { dial_values, open_phone, open_quietly }
+import ../playing { dial_values, open_phone, open_quietly, usual_dials }
 import ../watching { each_scene, is_same_moment }
 
 with test_tabs
@@ -47,7 +47,7 @@ fn swipe_scrolls(tab: BrowserTab, x: F64, y: F64) -> Bool {
 
 test "a finger on the wallpaper scrolls the page, and one on the knob drags it" {
   tab = open_phone(667, 375)
-  expect swipe_scrolls(tab, 320, 50) and dial_values(tab) == "110 560 0 0 20"
+  expect swipe_scrolls(tab, 320, 50) and dial_values(tab) == usual_dials
   expect not swipe_scrolls(tab, 0, 0) and dial_values(tab) == "170 560 0 0 20"
 }
 
@@ -60,7 +60,7 @@ test "wherever a swipe starts on the stage, it either drags the knob or scrolls,
   for x in [-340.0, -110.0, -46.0, 0.0, 62.0, 400.0] {
     for y in [-120.0, 0.0, 46.0, 62.0, 215.0] {
       has_scrolled = swipe_scrolls(tab, x, y)
-      expect has_scrolled == (dial_values(tab) == "110 560 0 0 20")
+      expect has_scrolled == (dial_values(tab) == usual_dials)
       expect has_scrolled == (x.hypot(y) > 53.0) or 53.0 < x.hypot(y) < 84.0
       if not has_scrolled { tab.reload() }
       tab.scroll_by(css(".stage"), 0, -2000)
@@ -110,7 +110,7 @@ test "the knob follows only the finger that holds it" {
   tab.finger_down(css(".stage"), 0, 0)
   tab.finger_down(css(".stage"), 300, 100, finger: 2)
   tab.finger_move(css(".stage"), 300, 40, finger: 2)
-  expect dial_values(tab) == "110 560 0 0 20"
+  expect dial_values(tab) == usual_dials
   tab.finger_up(finger: 2)
   tab.finger_move(css(".stage"), 0, -72)
   expect dial_values(tab) == "170 560 0 0 20"

@@ -1,5 +1,5 @@
-import test_tabs { becomes_true, css, open_tab, wait }
-import ../playing { open_quietly, choose, copy_the_cutter }
+import test_tabs { becomes_true, css, wait }
+import ../playing { choose, copy_the_cutter, open_quietly, throw_and_skip }
 import ../rules/commissions { book }
 
 with test_tabs
@@ -36,8 +36,7 @@ test "the whole book can be played through, and hints cost nothing" {
   for commission in book {
     expect tab.texts(css(".caption")) == [commission.title]
     copy_the_cutter(tab)
-    tab.click("Throw")
-    tab.click("Skip ahead")
+    throw_and_skip(tab)
     expect tab.texts(css(".verdict p")) == ["100% overlap", "I couldn’t tell them apart!"]
     tab.click("Next profile")
   }

@@ -1,5 +1,5 @@
-import test_tabs { css, open_tab }
-import ../playing { open_quietly, choose, throw_with_spin }
+import test_tabs { css }
+import ../playing { choose, cuttings, open_quietly, throw_with_spin }
 
 with test_tabs
 
@@ -8,7 +8,7 @@ test "each throw through the beam adds one cutout, and a miss adds none" {
   for spin in [20, -35, -32] { throw_with_spin(tab, spin) }
   tab.type("Height", "260")
   throw_with_spin(tab, 0)
-  expect tab.texts(css(".cuttings li span")) == ["66%", "89%", "34%"]
+  expect cuttings(tab) == ["66%", "89%", "34%"]
   expect tab.count(css(".cutout")) == 0
 }
 

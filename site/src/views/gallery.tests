@@ -1,6 +1,9 @@
 import json
-import test_tabs { css, open_tab, role, wait }
-import ../playing { open_quietly, choose, copy_the_cutter, throw_with_spin }
+import test_tabs { css, role, wait }
+import ../playing {
+  choose, copy_the_cutter, invite_a_stranger, open_quietly, standings, throw_and_skip,
+  throw_with_spin,
+}
 
 with test_tabs
 
@@ -14,7 +17,7 @@ test "the album keeps the best throw, and a reload goes on to the first unmatche
   expect tab.texts(css(".caption")) == ["The Last Drop"]
   expect tab.texts(css(".tally")) == ["2 of 36 stars"]
   tab.click("Album")
-  expect tab.texts(css(".standing")) == ["89%"] + List<Text>.filled(11, "Not tried")
+  expect standings(tab) == ["89%"] + List<Text>.filled(11, "Not tried")
   expect tab.attribute(css(".gallery .stars"), "aria-label") == "2 stars"
   expect tab.count(css(".gallery .won")) == 2
   expect tab.attribute(css(".gallery li:first-child .black"), "d") == profile
@@ -38,8 +41,7 @@ test "leaving in the middle of a throw scores it against the profile that it was
   wait(each(200ms, 1300ms, 3s))
   choose(tab, "The Llama")
   always(() => tab.count(css(".flash, .scissors, .cutout")) == 0, () => wait(5s))
-  tab.click("Album")
-  expect tab.texts(css(".standing")) == ["100%"] + List<Text>.filled(11, "Not tried")
+  expect standings(tab) == ["100%"] + List<Text>.filled(11, "Not tried")
 }
 
 test "two tabs that throw at once both get into the album" {
@@ -66,12 +68,10 @@ test "an album that can't be read is started again" {
 
 test "a stranger can be matched, stays out of the album, and is followed by another" {
   tab = open_quietly()
-  tab.click("Album")
-  tab.click("Invite a stranger")
+  invite_a_stranger(tab)
   first = tab.texts(css(".caption"))
   copy_the_cutter(tab)
-  tab.click("Throw")
-  tab.click("Skip ahead")
+  throw_and_skip(tab)
   expect tab.texts(css(".score")) == ["100% overlap"]
   expect tab.stored_file("attempts/100/{first[0]}") is none
   tab.click("Next profile")
@@ -82,9 +82,7 @@ test "the album saves the throw that was made, wherever the dials are by then, a
   tab = open_quietly()
   tab.type("Height", "260")
   throw_with_spin(tab, -35)
-  tab.click("Album")
-  expect tab.texts(css(".standing")) == List<Text>.filled(12, "Not tried")
-  tab.click("Close")
+  expect standings(tab) == List<Text>.filled(12, "Not tried")
   tab.type("Height", "110")
   tab.click("Throw")
   tab.type("Spin", "80")
@@ -128,9 +126,8 @@ test "one bad entry doesn't hide the rest of an earlier release's album" {
   tab.store(:local, "album", album)
   tab.reload()
   expect tab.texts(css(".tally")) == ["2 of 36 stars"]
-  tab.click("Album")
-  expect tab.texts(css(".standing")) == ["89%"] + List<Text>.filled(11, "Not tried")
-  tab.click(css(".title", text: "The High Kick"))
+  expect standings(tab) == ["89%"] + List<Text>.filled(11, "Not tried")
+  choose(tab, "The High Kick")
   expect tab.value("Spin") == "-35"
   throw_with_spin(tab, -36)
   expect tab.stored(:local, "album") == album and tab.stored_keys(:local) == ["album", "sound"]
@@ -168,7 +165,7 @@ test "however an old album's entries are damaged, and wherever, just those are l
     }
 
     tab.store(:local, "album", `{"bests": {` + entries.join(", ") + "}}")
-    expect tab.texts(css(".standing"))
+    expect standings(tab)
       == scores.map(score => score.map(percent => "{percent}%") else "Not tried")
   }
 }
@@ -210,8 +207,7 @@ test "the next profile is the next one in the book without a star, with its hint
   for title in ["The Bugler", "The Llama"] {
     choose(tab, title)
     copy_the_cutter(tab)
-    tab.click("Throw")
-    tab.click("Skip ahead")
+    throw_and_skip(tab)
   }
 
   tab.click("Next profile")

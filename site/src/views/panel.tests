@@ -1,5 +1,6 @@
-import test_tabs { BrowserTab, css, open_tab, wait }
-import ../playing { dial_values, open_quietly }
+import test_tabs { BrowserTab, css, wait }
+import ../playing { dial_values, double_tap_at, open_quietly, usual_dials }
+import ../rules/geometry { xy }
 
 with test_tabs
 
@@ -19,7 +20,7 @@ test "a double click in the album doesn't move the slider beneath it" {
   (title, dial) = each(("The Windfall Plum", "Tilt"), ("The Cold Shoulder", "Spin"))
   tab = point_through_album(title, dial)
   tab.double_click(css(".entry", showing: title))
-  expect tab.texts(css(".caption")) == [title] and dial_values(tab) == "110 560 0 0 20"
+  expect tab.texts(css(".caption")) == [title] and dial_values(tab) == usual_dials
 }
 
 type Gesture = click | double_click | shaky_double_click | double_tap
@@ -32,10 +33,7 @@ fn after_pressing(tab: BrowserTab, opener: Str, x: F64, y: F64, gesture: Gesture
   (panel, page) = (css("dialog"), css("html"))
   box = tab.bounding_box(panel)
   if gesture == :double_tap {
-    tab.finger_down(panel, x - box.x, y - box.y)
-    tab.finger_up()
-    tab.finger_down(page, x + 6.0, y + 3.0)
-    tab.finger_up()
+    double_tap_at(tab, xy(x, y), drift: xy(6, 3))
   } else {
     tab.point_at(panel, x - box.x, y - box.y)
     if gesture == :double_click {
@@ -83,7 +81,7 @@ test "a double click on a panel's own button moves no dial, and gives the focus 
     tab.click(opener)
     tab.double_click(closer)
     expect tab.count(css("dialog")) == 0 and tab.is_focused(opener)
-    expect dial_values(tab) == "110 560 0 0 20" and tab.is_visible("Throw")
+    expect dial_values(tab) == usual_dials and tab.is_visible("Throw")
   }
 }
 

@@ -1,5 +1,7 @@
 import test_tabs { BrowserTab, becomes_true, css, wait }
-import ../playing { choose, dial_values, open_quietly, throw_with_spin }
+import ../playing {
+  choose, dial_values, hold_key, open_quietly, standings, throw_with_spin, usual_dials,
+}
 import ../rules/geometry { xyz }
 import ../rules/throws { Throw }
 import ../watching { Scene, each_scene, is_same_moment, points_of }
@@ -90,10 +92,10 @@ test "hints, panels and a hidden tab leave a throw paused, and another profile e
   wait(10s)
   expect time_shown(tab) == time and moment_drawn(scene) == moment
   choose(tab, "The Last Drop")
-  expect tab.texts(css(".caption")) == ["The Last Drop"] and dial_values(tab) == "110 560 0 0 20"
+  expect tab.texts(css(".caption")) == ["The Last Drop"] and dial_values(tab) == usual_dials
   expect tab.count(css(".object.held")) == 1 and tab.count(css(".playback *, .shadow")) == 0
   tab.click("Album")
-  expect tab.texts(css(".standing"))[..2] == ["34%", "Not tried"]
+  expect standings(tab)[..2] == ["34%", "Not tried"]
   tab.click("Invite a stranger")
   pause_before_beam(tab)
 }
@@ -101,9 +103,7 @@ test "hints, panels and a hidden tab leave a throw paused, and another profile e
 test "a held P pauses once, and Enter works Pause and Go on by turns" {
   tab = open_quietly()
   tab.click("Throw")
-  tab.key_down("p")
-  tab.key_repeat("p")
-  tab.key_up("p")
+  hold_key(tab, "p")
   tab.press_in("Go on", "enter")
   expect tab.is_focused("Pause")
   tab.press("enter")
@@ -220,9 +220,7 @@ test "comma and period repeat when they're held, even with the focus on a dial" 
   for key in ["t", "p"] { tab.press(key) }
   tab.focus("Spin")
   for (key, repeats, time) in [(".", 3, "0.20"), (",", 1, "0.10")] {
-    tab.key_down(key)
-    for _ in 0..repeats { tab.key_repeat(key) }
-    tab.key_up(key)
+    hold_key(tab, key, repeats: repeats)
     expect time_shown(tab) == "Paused at {time} s"
   }
 }
@@ -326,8 +324,6 @@ test "an Enter that's held on Go on doesn't go on to skip the throw" {
   tab = high_kick(Throw {}).tab
   throw_and_focus(tab, "Go on")
   for _ in 0..22 { tab.press(".") }
-  tab.key_down("enter")
-  tab.key_repeat("enter")
-  tab.key_up("enter")
+  hold_key(tab, "enter")
   expect tab.is_focused("Skip ahead")
 }

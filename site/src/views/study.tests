@@ -1,5 +1,8 @@
 import test_tabs { BrowserTab, becomes_true, css, wait }
-import ../playing { choose, dial_values, open_quietly, throw_with_spin }
+import ../playing {
+  choose, cuttings, dial_values, double_tap, hold_key, invite_a_stranger, open_quietly, standings,
+  throw_with_spin, usual_dials,
+}
 import ../rules/commissions { book }
 import ../rules/throws { Throw }
 import ../watching { Scene, is_same_moment, points_of }
@@ -48,16 +51,15 @@ test "a study starts from its cutout, and leaves everything as it was" {
   tab.type("Trial spin", "-36")
   expect fits(tab) and outcome(tab) == "Not thrown yet"
   for key in ["t", "h", "escape"] { tab.press(key) }
-  expect not is_open(tab) and dial_values(tab) == "110 560 0 0 20"
+  expect not is_open(tab) and dial_values(tab) == usual_dials
   expect tab.count(css(".cuttings li")) == 1
   expect tab.is_visible("Throw") and tab.is_visible("Show me the pose")
   tab.click("Study the tumble")
   expect tab.value("Trial spin") == "20"
   tab.type("Trial spin", "7")
   tab.click("Close")
-  expect not is_open(tab) and dial_values(tab) == "110 560 0 0 20"
-  tab.click("Album")
-  expect tab.texts(css(".standing")).first() == "34%"
+  expect not is_open(tab) and dial_values(tab) == usual_dials
+  expect standings(tab).first() == "34%"
 }
 
 test "it's offered just while a cutout lies on the profile, even a stranger's" {
@@ -73,8 +75,7 @@ test "it's offered just while a cutout lies on the profile, even a stranger's" {
   expect is_offered(tab)
   tab.reload()
   expect is_offered(tab)
-  tab.click("Album")
-  tab.click("Invite a stranger")
+  invite_a_stranger(tab)
   expect not is_offered(tab)
   for count in 1..=2 {
     tab.click("Throw")
@@ -156,13 +157,8 @@ test "a double click on Study the tumble does what one click does" {
   uses_finger = each(false, true)
   for (width, height) in [(390, 800), (667, 375), (800, 600), (1280, 800), (1900, 1000)] {
     tab.resize(width, height)
-    button = tab.bounding_box("Study the tumble")
     if uses_finger {
-      tab.tap("Study the tumble")
-      box = tab.bounding_box(css("dialog"))
-      (x, y) = (button.x + button.width / 2.0, button.y + button.height / 2.0)
-      tab.finger_down(css("dialog"), x - box.x, y - box.y)
-      tab.finger_up()
+      double_tap(tab, "Study the tumble")
     } else {
       tab.double_click("Study the tumble")
     }
@@ -251,7 +247,7 @@ test "Use this spin sets all five dials, and leaves the throwing to the player" 
   expect becomes_true(2s, () => tab.count(css(".flash")) == 1)
   expect becomes_true(1s, () => tab.count(css(".flash")) == 0)
   always(() => tab.count(css(".flash")) == 0, () => wait(4s))
-  expect tab.texts(css(".cuttings li span")) == ["89%", "73%"]
+  expect cuttings(tab) == ["89%", "73%"]
 }
 
 type Press = double_click | double_tap | held_enter | held_space
@@ -265,24 +261,12 @@ test "Use this spin doesn't throw or move a dial further, however it's pressed" 
     tab.resize(width, height)
     tab.press("s")
     tab.type("Trial spin", "{i}")
-    box = tab.bounding_box("Use this spin")
     match press {
       :double_click => tab.double_click("Use this spin")
-      :double_tap => {
-        tab.tap("Use this spin")
-        tab.finger_down(
-          css("html"),
-          box.x + box.width / 2.0,
-          box.y + box.height / 2.0 - tab.bounding_box(css("html")).y,
-        )
-        tab.finger_up()
-      }
+      :double_tap => double_tap(tab, "Use this spin")
       :held_enter | :held_space => {
-        key = if press == :held_enter { "enter" } else { "space" }
         tab.focus("Use this spin")
-        tab.key_down(key)
-        tab.key_repeat(key)
-        tab.key_up(key)
+        hold_key(tab, if press == :held_enter { "enter" } else { "space" })
       }
     }
 
@@ -353,7 +337,7 @@ test "a drag that a study interrupts doesn't stay stuck to the pointer" {
   tab.pointer_up()
   tab.press("escape")
   tab.point_at(target, -60, -30)
-  expect not is_open(tab) and dial_values(tab) == "110 560 0 0 20"
+  expect not is_open(tab) and dial_values(tab) == usual_dials
 }
 
 test "The Garden Gnome fills half its picture's height, at one scale for every trial spin" {
