@@ -1,7 +1,5 @@
 import test_tabs { BrowserTab, becomes_true, css, open_tab, wait }
-import ./playing {
-  choose, copy_the_cutter, hold_key, open_quietly, throw_and_skip, throw_with_spin,
-}
+import ./playing { choose, copy_the_cutter, hold_key, open_quietly, throw_and_skip, throw_with_spin }
 
 with test_tabs
 

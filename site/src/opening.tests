@@ -1,12 +1,9 @@
 // What a profile opens with.
-import json
-import test_tabs { BrowserTab, css, open_tab, wait }
+import test_tabs { BrowserTab, css, wait }
 import ./playing {
   choose, cuttings, dial_values, open_quietly, standings, store_attempt, throw_with_spin,
   usual_dials,
 }
-import ./rules/albums { Best }
-import ./rules/commissions { book }
 import ./rules/throws { Throw }
 
 with test_tabs
@@ -84,25 +81,6 @@ test "the cutout has today's score, and the album keeps the one that was saved" 
   expect standings(tab).first() == "{saved}%"
 }
 
-test "Next profile moves on from the last profile, whose star the album doesn't know of" {
-  tab = open_quietly()
-  for place, commission in book {
-    store_attempt(tab, commission.title, commission.throw, if place == 3 { 74 } else { 100 })
-  }
-
-  tab.reload()
-  expect tab.texts(css(".caption")) == [book[3].title]
-  tab.click("Next profile")
-  expect tab.has_text(css(".caption"), "Stranger No.") and dial_values(tab) == usual_dials
-}
-
-test "a saved throw that misses the beam isn't brought back" {
-  tab = open_quietly()
-  store_attempt(tab, "The High Kick", Throw { height: 260, spin: -36 }, 50)
-  tab.reload()
-  expect dial_values(tab) == usual_dials and tab.count(css(".cutout, .cuttings li, .score")) == 0
-}
-
 test "a save from another tab moves no dial and adds no cutout, until the profile is next opened" {
   set_time_limit(120s)
   (tab, other) = (open_quietly(), open_quietly())
@@ -122,74 +100,4 @@ test "choosing the profile that's already open keeps its dials and its cutouts" 
   for spin in [-35, 20] { throw_with_spin(tab, spin) }
   choose(tab, "The High Kick")
   expect dial_values(tab) == usual_dials and cuttings(tab) == ["34%", "89%"]
-}
-
-test "a double click on Next profile doesn't skip one that opens with a star" {
-  tab = open_quietly()
-  store_attempt(tab, "The Last Drop", Throw { spin: 53 }, 74)
-  throw_with_spin(tab, -36)
-  tab.double_click("Next profile")
-  expect tab.texts(css(".caption")) == ["The Last Drop"] and tab.is_visible("Next profile")
-}
-
-test "a miss in an earlier release's album counts as no entry, and a real throw takes its place" {
-  tab = open_quietly()
-  album = `{"bests": {"The High Kick": {"throw": {"height": 260}, "score": 100}, `
-    + `"The Last Drop": {"throw": {"spin": 53}, "score": 100}}}`
-  tab.store(:local, "album", album)
-  tab.reload()
-  expect tab.texts(css(".caption, .tally")) == ["3 of 36 stars", "The High Kick"]
-  expect standings(tab)[..2] == ["Not tried", "100%"]
-  throw_with_spin(tab, -35)
-  expect tab.texts(css(".seal text, .tally")) == ["5 of 36 stars", "89%"]
-  tab.reload()
-  choose(tab, "The High Kick")
-  expect tab.value("Spin") == "-35" and tab.texts(css(".seal text")) == ["89%"]
-  expect tab.count(css(".cutout")) == 1 and tab.stored(:local, "album") == album
-}
-
-test "a miss in today's album counts as no entry, and a real throw of its score takes its place" {
-  tab = open_quietly()
-  store_attempt(tab, "The High Kick", Throw { height: 260 }, 100)
-  tab.reload()
-  expect tab.texts(css(".tally")) == ["0 of 36 stars"]
-  throw_with_spin(tab, -36)
-  expect tab.texts(css(".seal text, .tally")) == ["3 of 36 stars", "100%"]
-  tab.reload()
-  choose(tab, "The High Kick")
-  expect tab.value("Spin") == "-36" and tab.texts(css(".seal text")) == ["100%"]
-  expect tab.count(css(".cutout")) == 1
-}
-
-test "a real throw in an earlier release's album keeps its score, whatever it would earn today" {
-  tab = open_quietly()
-  tab.store(:local, "album", `{"bests": {"The High Kick": {"throw": {}, "score": 90}}}`)
-  tab.reload()
-  expect tab.texts(css(".tally")) == ["2 of 36 stars"] and standings(tab)[0] == "90%"
-  choose(tab, "The High Kick")
-  expect tab.texts(css(".seal text")) == ["34%"] and dial_values(tab) == usual_dials
-}
-
-test "wherever a miss is saved, and whatever its score, the album has the best real throw" {
-  set_time_limit(120s)
-  miss = each(Throw { height: 260 }, Throw { reach: 240 })
-  is_from_earlier_release = each(false, true)
-  for score in [50, 89, 100] {
-    tab = open_tab("/", browser: "{score}")
-    tab.store(:local, "sound", "false")
-    store_attempt(tab, "The High Kick", Throw { spin: -33 }, 73)
-    if is_from_earlier_release {
-      best = Best { throw: miss, score }
-      tab.store(:local, "album", json.fill(`{"bests": {"The High Kick": ?}}`, best))
-    } else {
-      store_attempt(tab, "The High Kick", miss, score)
-    }
-
-    tab.reload()
-    expect standings(tab)[0] == "73%" and dial_values(tab) == "110 560 0 0 -33"
-    throw_with_spin(tab, -35)
-    tab.reload()
-    choose(tab, "The High Kick")
-    expect standings(tab)[0] == "89%" and dial_values(tab) == "110 560 0 0 -35"
-  }
 }

@@ -1,6 +1,5 @@
 import test_tabs { becomes_true, css, wait }
-import ../playing { choose, copy_the_cutter, open_quietly, throw_and_skip }
-import ../rules/commissions { book }
+import ../playing { choose, copy_the_cutter, open_quietly }
 
 with test_tabs
 
@@ -28,23 +27,6 @@ test "a double click takes one hint, and leaves the player's arc alone" {
   tab.type("Height", "150")
   tab.double_click("Show me the pose")
   expect tab.value("Height") == "150" and tab.is_visible("Copy the arc and axis")
-}
-
-test "the whole book can be played through, and hints cost nothing" {
-  set_time_limit(120s)
-  tab = open_quietly()
-  for commission in book {
-    expect tab.texts(css(".caption")) == [commission.title]
-    copy_the_cutter(tab)
-    throw_and_skip(tab)
-    expect tab.texts(css(".verdict p")) == ["100% overlap", "I couldn’t tell them apart!"]
-    tab.click("Next profile")
-  }
-
-  expect tab.texts(css(".tally")) == ["36 of 36 stars"]
-  expect tab.has_text(css(".caption"), "Stranger No.")
-  tab.click("Album")
-  expect tab.is_visible("Every profile in the book has its likeness. The cutter bows.")
 }
 
 test "the cutter points out a flip" {

@@ -1,7 +1,5 @@
 import test_tabs { BrowserTab, becomes_true, css, wait }
-import ../playing {
-  choose, dial_values, hold_key, open_quietly, standings, throw_with_spin, usual_dials,
-}
+import ../playing { choose, dial_values, hold_key, open_quietly, standings, throw_with_spin, usual_dials }
 import ../rules/geometry { xyz }
 import ../rules/throws { Throw }
 import ../watching { Scene, each_scene, is_same_moment, points_of }

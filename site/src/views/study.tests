@@ -1,8 +1,5 @@
 import test_tabs { BrowserTab, becomes_true, css, wait }
-import ../playing {
-  choose, cuttings, dial_values, double_tap, hold_key, invite_a_stranger, open_quietly, standings,
-  throw_with_spin, usual_dials,
-}
+import ../playing { choose, cuttings, dial_values, double_tap, hold_key, invite_a_stranger, open_quietly, standings, throw_with_spin, usual_dials }
 import ../rules/commissions { book }
 import ../rules/throws { Throw }
 import ../watching { Scene, is_same_moment, points_of }

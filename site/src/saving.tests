@@ -1,10 +1,112 @@
+// What's written to the album, and that nothing which befalls a tab then loses it.
 import random
-import test_tabs { BrowserTab, css, wait }
+import test_tabs { BrowserTab, css, role, wait }
 import ./playing { choose, invite_a_stranger, open_quietly, set_dials, standings, throw_with_spin }
+import ./rules/commissions { book }
+import ./rules/dials { Dial }
 import ./rules/grades { stars }
 import ./rules/silhouettes { Percent }
+import ./rules/throws { Throw }
 
 with test_tabs
+
+test "the album saves the throw that was made, wherever the dials are by then, and no miss" {
+  tab = open_quietly()
+  tab.type("Height", "260")
+  throw_with_spin(tab, -35)
+  expect standings(tab) == List<Text>.filled(12, "Not tried")
+  tab.type("Height", "110")
+  tab.click("Throw")
+  tab.type("Spin", "80")
+  if each(true, false) { tab.click("Skip ahead") } else { wait(5s) }
+  throw = `{"height":110,"reach":560,"swing":0,"tilt":0,"spin":-35}`
+  expect tab.stored_file("attempts/89/The High Kick")?.text()
+    == `{"title":"The High Kick","best":{"throw":` + throw + `,"score":89}}`
+}
+
+test "a tie doesn't replace the throw that's saved" {
+  tab = open_quietly()
+  earlier = `{"title":"The High Kick","best":{"throw":{"spin":-37},"score":89}}`
+  tab.store_file("attempts/89/The High Kick", earlier.bytes)
+  throw_with_spin(tab, -35)
+  expect tab.stored_file("attempts/89/The High Kick")?.text().contains(`"spin":-37`) == true
+}
+
+test "leaving in the middle of a throw scores it against the profile that it was meant for" {
+  tab = open_quietly()
+  tab.type("Spin", "-36")
+  tab.click("Throw")
+  wait(each(200ms, 1300ms, 3s))
+  choose(tab, "The Llama")
+  always(() => tab.count(css(".flash, .scissors, .cutout")) == 0, () => wait(5s))
+  expect standings(tab) == ["100%"] + List<Text>.filled(11, "Not tried")
+}
+
+test "a throw counts even if the tab is closed while the scissors are at work" {
+  tab = open_quietly()
+  tab.set_frame_rate(10)
+  tab.type("Spin", "-36")
+  tab.click("Throw")
+  wait(3s)
+  expect tab.is_visible("Snip, snip, snip…")
+  tab.close()
+  expect open_quietly().texts(css(".tally")) == ["3 of 36 stars"]
+}
+
+test "a throw's stars don't show until it has been scored, and the earlier ones stay" {
+  tab = open_quietly()
+  tab.set_frame_rate(10)
+  throw_with_spin(tab, -35)
+  tab.type("Spin", "-36")
+  tab.click("Throw")
+  always(() => tab.texts(css(".tally")) == ["2 of 36 stars"], () => wait(4s))
+  wait(2s)
+  expect tab.texts(css(".tally")) == ["3 of 36 stars"]
+}
+
+test "with no room to save, a throw is still scored, and the album keeps what it had" {
+  tab = open_quietly()
+  throw_with_spin(tab, -35)
+  tab.set_storage_full(true)
+  throw_with_spin(tab, -36)
+  expect tab.texts(css(".score")) == ["100% overlap"]
+  tab.reload()
+  expect tab.texts(css(".tally")) == ["2 of 36 stars"]
+}
+
+test "a throw that there was no room for is saved with the next one" {
+  tab = open_quietly()
+  tab.set_storage_full(true)
+  throw_with_spin(tab, -36)
+  expect tab.has_text(role(:alert), "couldn't be saved")
+  tab.set_storage_full(false)
+  throw_with_spin(tab, each(-36, 20))
+  tab.reload()
+  expect tab.texts(css(".tally")) == ["3 of 36 stars"]
+}
+
+test "two tabs that throw at once both get into the album" {
+  set_time_limit(120s)
+  (first, second) = (open_quietly(), open_quietly())
+  choose(second, "The Last Drop")
+  first.type("Spin", "-36")
+  second.type("Spin", "53")
+  first.click("Throw")
+  second.click("Throw")
+  wait(5s)
+  expect first.texts(css(".tally")) == ["6 of 36 stars"]
+  expect second.texts(css(".tally")) == ["6 of 36 stars"]
+}
+
+test "a tab that slept through another's saves doesn't write over them" {
+  tab = open_quietly()
+  best = `{"throw": {}, "score": 100}`
+  album = `{"bests": {"` + each("The High Kick", "The Llama") + `": ` + best + "}}"
+  tab.store(:local, "album", album, is_heard: false)
+  throw_with_spin(tab, 20)
+  tab.reload()
+  expect tab.texts(css(".tally")) == ["3 of 36 stars"]
+}
 
 // A browser has no lock on its storage. The other tab read the album before this one saved, and
 // writes it back just afterward.
@@ -30,28 +132,6 @@ test "stars outlast a browser that's killed soon after they're earned" {
   throw_with_spin(tab, -36)
   wait(1s)
   crash(tab)
-  expect tab.texts(css(".tally")) == ["3 of 36 stars"]
-}
-
-test "a throw counts even if the tab is closed while the scissors are at work" {
-  tab = open_quietly()
-  tab.set_frame_rate(10)
-  tab.type("Spin", "-36")
-  tab.click("Throw")
-  wait(3s)
-  expect tab.is_visible("Snip, snip, snip…")
-  tab.close()
-  expect open_quietly().texts(css(".tally")) == ["3 of 36 stars"]
-}
-
-test "a throw's stars don't show until it has been scored, and the earlier ones stay" {
-  tab = open_quietly()
-  tab.set_frame_rate(10)
-  throw_with_spin(tab, -35)
-  tab.type("Spin", "-36")
-  tab.click("Throw")
-  always(() => tab.texts(css(".tally")) == ["2 of 36 stars"], () => wait(4s))
-  wait(2s)
   expect tab.texts(css(".tally")) == ["3 of 36 stars"]
 }
 
