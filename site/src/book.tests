@@ -1,9 +1,6 @@
 // The way through the book, by Next profile, and on to the strangers.
 import test_tabs { css }
-import ./playing {
-  choose, copy_the_cutter, dial_values, invite_a_stranger, open_quietly, store_attempt,
-  throw_and_skip, throw_with_spin, usual_dials,
-}
+import ./playing { choose, copy_the_cutter, dial_values, invite_a_stranger, open_quietly, store_attempt, throw_and_skip, throw_with_spin, usual_dials }
 import ./rules/commissions { book }
 import ./rules/throws { Throw }
 

@@ -1,25 +1,21 @@
 // What's in sight on a phone, upright or sideways.
 import test_tabs { BoundingBox, BrowserTab, css, wait }
+import ./measuring { all_show_in }
 import ./playing { dial_values, double_tap, finished_album, open_phone, usual_dials }
 import ./rules/dials { Dial }
 
 with test_tabs
 
-data Phone { tab: BrowserTab, width: F64, height: F64 }
+data Phone { tab: BrowserTab, window: BoundingBox }
 
 fn each_phone() -> Phone {
   (width, height) = each((390, 800), (667, 375))
-  Phone { tab: open_phone(width, height), width: F64(width), height: F64(height) }
+  window = BoundingBox { x: 0, y: 0, width: F64(width), height: F64(height) }
+  Phone { tab: open_phone(width, height), window }
 }
 
-fn Phone.holds(self, box: BoundingBox) -> Bool {
-  box.x >= 0.0 and box.y >= 0.0 and box.x + box.width <= @width and box.y + box.height <= @height
-}
-
-// Whether all of these are wholly in the window, and clear of each other.
 fn Phone.shows(self, targets: [Text]) -> Bool {
-  boxes = targets.map(target => @tab.bounding_box(target))
-  boxes.all(box => @holds(box) and boxes.count(other => other.overlaps(box)) == 1)
+  all_show_in(targets.map(target => @tab.bounding_box(target)), @window)
 }
 
 test "the first screen has the stage, and each dial is worked in sight of the profile and Throw" {

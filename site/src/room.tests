@@ -1,5 +1,6 @@
 // Whether a throw can be seen all the way from the hand to the cushions.
 import test_tabs { BoundingBox, BrowserTab, css }
+import ./measuring { is_within_sides, place_of }
 import ./playing { open_phone, open_quietly }
 import ./rules/bodies { body_radius }
 import ./rules/dials { Dial }
@@ -20,11 +21,9 @@ fn each_window() -> BrowserTab {
 }
 
 // Whether this is within a paused room's sides, and clear of the three buttons and the time.
-fn is_in_sight(tab: BrowserTab, box: BoundingBox) -> Bool {
-  room = tab.bounding_box(css(".room"))
+fn is_uncovered_in_room(tab: BrowserTab, box: BoundingBox) -> Bool {
   covers = tab.bounding_boxes(css(".playback > *"))
-  box.x >= room.x
-    and box.x + box.width <= room.x + room.width
+  is_within_sides(box, place_of(tab, ".room"))
     and covers.size == 4
     and not covers.any(cover => cover.overlaps(box))
 }
@@ -43,7 +42,7 @@ test "a long, low throw, the opening one and a high one are in sight at every st
   for key in ["t", "p", ","] { tab.press(key) }
   expect tab.texts(css(".flown")) == ["Paused at 0.00 s"]
   for _ in 0..=steps {
-    expect is_in_sight(tab, tab.bounding_box(css(".object")))
+    expect is_uncovered_in_room(tab, tab.bounding_box(css(".object")))
     tab.press(".")
   }
 
@@ -99,7 +98,7 @@ test "every legal throw of every object is in sight, with a large light and prof
   tab = open_window(width, height)
   air = airspace(tab)
   for key in ["t", "p"] { tab.press(key) }
-  expect is_in_sight(tab, air) and air.y >= tab.bounding_box(css(".room")).y
+  expect is_uncovered_in_room(tab, air) and air.y >= tab.bounding_box(css(".room")).y
   expect tab.bounding_box(css(".glare")).width >= least_light
   expect tab.bounding_box(css(".profile")).width.is_near(profile, 0.5)
 }

@@ -115,3 +115,33 @@ test "the knob follows only the finger that holds it" {
   tab.finger_move(css(".stage"), 0, -72)
   expect dial_values(tab) == "170 560 0 0 20"
 }
+
+test "the knob follows a drag, until it's let go" {
+  tab = open_quietly()
+  tab.point_at(css(".stage"), 0, 0)
+  tab.pointer_down()
+  tab.point_at(css(".stage"), -60, -120)
+  tab.pointer_up()
+  tab.point_at(css(".stage"), -200, 50)
+  expect tab.value("Height") == "210" and tab.value("Reach") == "460"
+}
+
+test "a finger that drags the knob past the legal limits stops at them" {
+  tab = open_quietly()
+  tab.finger_down(css(".stage"), 0, 0)
+  tab.finger_move(css(".stage"), 400, -245)
+  tab.finger_up()
+  expect tab.value("Height") == "260" and tab.value("Reach") == "600"
+}
+
+test "a drag that a throw interrupts doesn't stay stuck to the pointer" {
+  tab = open_quietly()
+  tab.point_at(css(".stage"), 0, 0)
+  tab.pointer_down()
+  tab.press("t")
+  tab.point_at(css("h1"), 5, 5)
+  tab.pointer_up()
+  tab.press("t")
+  tab.point_at(css(".stage"), -60, -120)
+  expect tab.value("Height") == "110" and tab.value("Reach") == "560"
+}

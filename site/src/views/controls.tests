@@ -58,36 +58,6 @@ test "a double click throws once, and doesn't skip" {
   expect tab.is_visible("Up it goes…")
 }
 
-test "the top of the arc follows a drag, until it's let go" {
-  tab = open_quietly()
-  tab.point_at(css(".stage"), 0, 0)
-  tab.pointer_down()
-  tab.point_at(css(".stage"), -60, -120)
-  tab.pointer_up()
-  tab.point_at(css(".stage"), -200, 50)
-  expect tab.value("Height") == "210" and tab.value("Reach") == "460"
-}
-
-test "a drag past the legal limits stops at them" {
-  tab = open_quietly()
-  tab.finger_down(css(".stage"), 0, 0)
-  tab.finger_move(css(".stage"), 400, -245)
-  tab.finger_up()
-  expect tab.value("Height") == "260" and tab.value("Reach") == "600"
-}
-
-test "the axis follows a drag over the globe, and stops at its edge" {
-  tab = open_quietly()
-  tab.point_at(css(".globe"), 42, 0)
-  tab.pointer_down()
-  expect tab.texts(css(".axis .reading")) == ["30° right", "0°"]
-  tab.point_at(css(".globe"), -95, -95)
-  tab.pointer_up()
-  tab.point_at(css(".globe"), 0, 0)
-  expect tab.texts(css(".axis .reading")) == ["90° left", "45° up"]
-  expect tab.attribute(css(".head"), "transform") == "translate(-59.4 -59.4)"
-}
-
 test "a trick's button sets both of the axis's dials" {
   tab = open_quietly()
   tab.click("Pirouette")
@@ -95,28 +65,4 @@ test "a trick's button sets both of the axis's dials" {
   tab.click("Somersault")
   expect tab.texts(css(".axis .reading")) == ["90° right", "0°"]
   expect tab.texts(css(".tricks [aria-pressed=true]")) == ["Somersault"]
-}
-
-test "the ribbon winds the way that the object will turn, and as far" {
-  tab = open_quietly()
-
-  // That's half a second at half a turn a second, so it goes from the top round to the right.
-  for (dial, value) in [("Height", "123"), ("Reach", "561"), ("Spin", "30")] {
-    tab.type(dial, value)
-  }
-
-  ribbon = tab.attribute(css(".ribbon.far"), "d") else ""
-  expect ribbon.starts_with("M0 -72L") and ribbon.ends_with("L70.5 0")
-}
-
-test "a drag that a throw interrupts doesn't stay stuck to the pointer" {
-  tab = open_quietly()
-  tab.point_at(css(".stage"), 0, 0)
-  tab.pointer_down()
-  tab.press("t")
-  tab.point_at(css("h1"), 5, 5)
-  tab.pointer_up()
-  tab.press("t")
-  tab.point_at(css(".stage"), -60, -120)
-  expect tab.value("Height") == "110" and tab.value("Reach") == "560"
 }

@@ -1,5 +1,8 @@
 import test_tabs { BrowserTab, becomes_true, css, wait }
-import ../playing { choose, dial_values, hold_key, open_quietly, standings, throw_with_spin, usual_dials }
+import ../measuring { all_show_in, place_of }
+import ../playing {
+  choose, dial_values, hold_key, open_quietly, standings, throw_with_spin, usual_dials,
+}
 import ../rules/geometry { xyz }
 import ../rules/throws { Throw }
 import ../watching { Scene, each_scene, is_same_moment, points_of }
@@ -230,14 +233,9 @@ test "in a window of any shape, the buttons and the time are in the room, clear 
   pause_before_beam(tab)
   for (width, height) in [(320, 568), (480, 320), (520, 520), (568, 320), (720, 900), (1280, 800)] {
     tab.resize(width, height)
-    room = tab.bounding_box(css(".room"))
     boxes = tab.bounding_boxes(css(".playback > *, .glare, .profile"))
     expect boxes.size == 6 and not tab.overflows_horizontally(css(".playback > *"))
-    for box in boxes {
-      expect boxes.count(other => other.overlaps(box)) == 1
-      expect box.x >= room.x and box.x + box.width <= room.x + room.width
-      expect box.y >= room.y and box.y + box.height <= room.y + room.height
-    }
+    expect all_show_in(boxes, place_of(tab, ".room"))
   }
 }
 

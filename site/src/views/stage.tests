@@ -157,3 +157,16 @@ test "a step's flash doesn't outlast a skip, or light the next throw" {
     tab.press("t")
   }
 }
+
+test "a throw waits while its tab is hidden, and still gives one cutout" {
+  tab = open_quietly()
+  tab.click("Throw")
+  wait(200ms)
+  tab.hide()
+  wait(1m)
+  tab.show()
+  wait(200ms)
+  expect tab.is_visible("Up it goes…")
+  wait(10s)
+  expect tab.count(css(".cuttings li")) == 1
+}
