@@ -10,6 +10,8 @@ import threading
 import time
 import unittest
 
+DIALS = ["Height", "Reach", "Swing", "Tilt", "Spin"]
+
 HELPERS = """
 window.settle = () => new Promise(done => setTimeout(done));
 window.control = label => [...document.querySelectorAll("button, input")].find(
@@ -105,6 +107,9 @@ class BrowserTest(unittest.TestCase):
     def set_dial(self, label, value):
         dial = f"control({json.dumps(label)})"
         self.js(f"{dial}.value = {value}; {dial}.dispatchEvent(new Event('input', {{bubbles: true}}))")
+
+    def dials(self):
+        return [int(self.js(f"control('{label}').value")) for label in DIALS]
 
     def choose(self, title):
         self.click("Album")

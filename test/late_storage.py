@@ -4,10 +4,9 @@ import json
 import time
 import unittest
 
-from chromium import BrowserTest
+from chromium import DIALS, BrowserTest
 
 NOTICE = "Your album hasn’t loaded. New throws aren’t saved yet."
-DIALS = ["Height", "Reach", "Swing", "Tilt", "Spin"]
 
 PROBE = """
 // While storage is stalled, the page doesn't hear that its database has opened.
@@ -40,15 +39,8 @@ new MutationObserver(() => {
 """
 
 
-class SixStars(BrowserTest):
-    """Starts each test with six stars saved."""
+class StorageTest(BrowserTest):
     probe = PROBE
-
-    def setUp(self):
-        super().setUp()
-        self.throw(Spin=-36)
-        self.choose("The Last Drop")
-        self.throw(Spin=53)
 
     def launch(self, **dials):
         for label, value in dials.items():
@@ -69,8 +61,42 @@ class SixStars(BrowserTest):
         self.wait_until("!document.querySelector('.unloaded')")
 
     def sitting(self):
-        dials = [int(self.js(f"control('{label}').value")) for label in DIALS]
-        return self.texts(".caption"), dials, self.texts(".seal text")
+        return self.texts(".caption"), self.dials(), self.texts(".seal text")
+
+
+class FirstVisit(StorageTest):
+    def test_of_the_throws_that_waited_for_storage_the_earliest_best_is_kept(self):
+        self.reload("stalled")
+        for spin in [-35, -37, 20]:
+            self.throw(Spin=spin)
+        self.assertEqual(self.texts(".tally"), ["? of 36 stars"])
+        self.click("Album")
+        self.assertEqual(self.texts(".standing"), ["89%"] + ["Not loaded"] * 11)
+        self.click("Close")
+        self.answer()
+        self.assertEqual((self.texts(".tally"), self.dials()[-1]), (["2 of 36 stars"], 20))
+        self.assertEqual(self.texts(".cuttings li span"), ["34%", "89%", "89%"])
+        self.reload()
+        self.choose("The High Kick")
+        self.assertEqual(self.dials()[-1], -35)
+
+    def test_an_earlier_releases_album_picks_the_first_profile_only_once_storage_has_answered(self):
+        album = {"bests": {"The High Kick": {"throw": {"spin": -35}, "score": 89}}}
+        self.js(f"localStorage.album = JSON.stringify({json.dumps(album)})")
+        self.reload("stalled")
+        self.assertEqual(self.sitting(), (["The High Kick"], [110, 560, 0, 0, -35], ["89%"]))
+        self.reload("refused")
+        self.assertEqual(self.sitting(), (["The Last Drop"], [110, 560, 0, 0, 20], []))
+
+
+class SixStars(StorageTest):
+    """Starts each test with six stars saved."""
+
+    def setUp(self):
+        super().setUp()
+        self.throw(Spin=-36)
+        self.choose("The Last Drop")
+        self.throw(Spin=53)
 
 
 class Stalled(SixStars):

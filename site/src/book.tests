@@ -1,6 +1,9 @@
 // The way through the book, by Next profile, and on to the strangers.
 import test_tabs { css }
-import ./playing { choose, copy_the_cutter, dial_values, invite_a_stranger, open_quietly, store_attempt, throw_and_skip, throw_with_spin, usual_dials }
+import ./playing {
+  choose, copy_the_cutter, dial_values, finished_album, invite_a_stranger, open_quietly, set_dials,
+  store_attempt, throw_and_skip, throw_with_spin, usual_dials,
+}
 import ./rules/commissions { book }
 import ./rules/throws { Throw }
 
@@ -77,4 +80,30 @@ test "a stranger can be matched, stays out of the album, and is followed by anot
   expect tab.stored_file("attempts/100/{first[0]}") is none
   tab.click("Next profile")
   expect tab.has_text(css(".caption"), "Stranger No.") and tab.texts(css(".caption")) != first
+}
+
+test "Next profile goes round the book, from the last profile to the first" {
+  tab = open_quietly()
+  choose(tab, "The Garden Gnome")
+  set_dials(tab, Throw { height: 240, reach: 325, swing: -60, tilt: -45, spin: 50 })
+  throw_and_skip(tab)
+  expect tab.texts(css(".score")) == ["100% overlap"]
+  tab.click("Next profile")
+  expect tab.texts(css(".caption")) == ["The High Kick"] and dial_values(tab) == usual_dials
+  expect tab.count(css(".cutout, .cuttings li")) == 0
+}
+
+test "a finished album opens on the first profile, and a stranger comes next" {
+  tab = open_quietly()
+  if each(false, true) {
+    tab.store(:local, "album", finished_album)
+  } else {
+    for commission in book { store_attempt(tab, commission.title, commission.throw, 100) }
+  }
+
+  tab.reload()
+  expect tab.texts(css(".caption, .tally")) == ["36 of 36 stars", "The High Kick"]
+  expect tab.value("Spin") == "-36" and tab.texts(css(".score")) == ["100% overlap"]
+  tab.click("Next profile")
+  expect tab.has_text(css(".caption"), "Stranger No.")
 }

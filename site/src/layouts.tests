@@ -1,8 +1,45 @@
 // What's in sight in windows of many shapes. phones.tests has the same for a touch screen.
 import test_tabs { BrowserTab, becomes_true, css, open_tab }
+import ./measuring { place_of }
 import ./playing { open_quietly, throw_and_skip, throw_with_spin }
 
 with test_tabs
+
+fn lies(tab: BrowserTab, selector: Str, other: Str) -> Str {
+  (box, beside) = (place_of(tab, selector), place_of(tab, other))
+  if box.x > beside.x + beside.width - 1.0 { return "beside" }
+  if box.y > beside.y + beside.height - 1.0 { return "under" }
+
+  // The frame may hang a little way over the stage's empty top.
+  if box.y + box.height * 0.9 < beside.y { "above" } else { "on top of" }
+}
+
+// Whether Throw is half a rem from the window's bottom, wherever the page is scrolled to.
+fn is_throw_pinned(tab: BrowserTab, height: Int) -> Bool {
+  [2000.0, -2000.0].all(distance => {
+    tab.scroll_by(css(".stage"), 0, distance)
+    box = place_of(tab, ".throw")
+    (box.y + box.height).is_near(F64(height - 8), 0.5)
+  })
+}
+
+test "the frame, the dials and Throw change places at just these sizes" {
+  set_time_limit(120s)
+  tab = open_quietly()
+  for (width, height, frame, dials, is_pinned) in [
+    (704, 900, "above", "under", true),
+    (705, 900, "beside", "under", false),
+    (704, 700, "beside", "under", true),
+    (559, 400, "beside", "under", true),
+    (560, 400, "above", "beside", true),
+    (800, 480, "above", "beside", true),
+    (800, 481, "beside", "under", false),
+  ] {
+    tab.resize(width, height)
+    expect lies(tab, ".portrait", ".stage") == frame and lies(tab, ".arc", ".room") == dials
+    expect is_throw_pinned(tab, height) == is_pinned
+  }
+}
 
 // Whether all of something is in a window of this height, give or take a pixel, and clear of Throw.
 fn shows_clear_of_throw(tab: BrowserTab, selector: Str, height: Int) -> Bool {

@@ -2,7 +2,9 @@
 // slow or refused, see test/late_storage.py.
 import json
 import test_tabs { css, open_tab }
-import ./playing { choose, dial_values, open_quietly, standings, store_attempt, throw_with_spin, usual_dials }
+import ./playing {
+  choose, dial_values, open_quietly, standings, store_attempt, throw_with_spin, usual_dials,
+}
 import ./rules/albums { Best }
 import ./rules/commissions { book }
 import ./rules/throws { Throw }

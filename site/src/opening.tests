@@ -1,6 +1,9 @@
 // What a profile opens with.
 import test_tabs { BrowserTab, css, wait }
-import ./playing { choose, cuttings, dial_values, open_quietly, standings, store_attempt, throw_with_spin, usual_dials }
+import ./playing {
+  choose, cuttings, dial_values, open_quietly, standings, store_attempt, throw_with_spin,
+  usual_dials,
+}
 import ./rules/throws { Throw }
 
 with test_tabs

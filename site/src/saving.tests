@@ -1,7 +1,9 @@
 // What's written to the album, and that nothing which befalls a tab then loses it.
 import random
 import test_tabs { BrowserTab, css, role, wait }
-import ./playing { choose, invite_a_stranger, open_quietly, set_dials, standings, throw_with_spin }
+import ./playing {
+  choose, invite_a_stranger, open_quietly, set_dials, standings, store_attempt, throw_with_spin,
+}
 import ./rules/commissions { book }
 import ./rules/dials { Dial }
 import ./rules/grades { stars }
@@ -61,6 +63,19 @@ test "a throw's stars don't show until it has been scored, and the earlier ones 
   tab.click("Throw")
   always(() => tab.texts(css(".tally")) == ["2 of 36 stars"], () => wait(4s))
   wait(2s)
+  expect tab.texts(css(".tally")) == ["3 of 36 stars"]
+}
+
+test "another tab's stars don't show until the throw here is over, even if that's a miss" {
+  tab = open_quietly()
+  tab.type("Height", each("110", "260"))
+  tab.click("Throw")
+  store_attempt(tab, "The Last Drop", Throw { spin: 53 }, 100)
+  wait(200ms)
+  expect tab.texts(css(".tally")) == ["0 of 36 stars"]
+  tab.click("Skip ahead")
+  expect tab.texts(css(".tally")) == ["3 of 36 stars"]
+  tab.click("Throw")
   expect tab.texts(css(".tally")) == ["3 of 36 stars"]
 }
 

@@ -1,5 +1,5 @@
 import test_tabs { css }
-import ../playing { open_quietly }
+import ../playing { copy_the_cutter, dial_values, open_quietly }
 
 with test_tabs
 
@@ -25,4 +25,15 @@ test "the ribbon winds the way that the object will turn, and as far" {
 
   ribbon = tab.attribute(css(".ribbon.far"), "d") else ""
   expect ribbon.starts_with("M0 -72L") and ribbon.ends_with("L70.5 0")
+}
+
+test "with no spin there's no arrowhead, until the last hint is taken again" {
+  tab = open_quietly()
+  copy_the_cutter(tab)
+  tab.type("Height", "150")
+  tab.type("Spin", "0")
+  expect tab.texts(css(".spin .note")) == ["About 0.00 turns on the way."]
+  expect tab.count(css(".arrowhead")) == 0
+  tab.click("Copy the whole throw")
+  expect dial_values(tab) == "110 560 0 0 -36" and tab.count(css(".arrowhead")) == 1
 }

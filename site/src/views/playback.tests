@@ -216,6 +216,26 @@ test "a miss is stepped to the cushions and back, with no flash" {
     == ["No flash", "It went over the beam, so there’s nothing to cut."]
 }
 
+test "a miss that's stepped under the beam, from the hand to the cushions, has no flash" {
+  set_time_limit(120s)
+  tab = high_kick(Throw { reach: 240 }).tab
+  pause_before_beam(tab)
+  always(
+    () => tab.count(css(".flash, .flashing, .shadow.frozen")) == 0,
+    () => {
+      step_until_it_stops(tab, () => tab.click("Back"))
+      expect time_shown(tab) == "Paused at 0.00 s"
+      step_until_it_stops(tab, () => tab.click("Forward"))
+      expect time_shown(tab) == "Paused at 1.05 s"
+      tab.click("Go on")
+      wait(1s)
+    },
+  )
+
+  expect tab.texts(css(".verdict p"))
+    == ["No flash", "It went under the beam, so there’s nothing to cut."]
+}
+
 test "comma and period repeat when they're held, even with the focus on a dial" {
   tab = open_quietly()
   for key in ["t", "p"] { tab.press(key) }

@@ -13,8 +13,10 @@ test "a perfect cutout lands exactly on the profile, whatever its size" {
 }
 
 test "a cutout is cut where the shadow froze, and sets off from the hole that it leaves" {
+  set_time_limit(120s)
+  (width, height) = each((390, 800), (1280, 800), (667, 375), (520, 520))
   tab = open_quietly()
-  tab.resize(each(390, 1280), 800)
+  tab.resize(width, height)
   tab.type("Height", "150")
   tab.click("Throw")
   wait(2s)

@@ -1,5 +1,8 @@
 import test_tabs { BrowserTab, becomes_true, css, wait }
-import ../playing { choose, cuttings, dial_values, double_tap, hold_key, invite_a_stranger, open_quietly, standings, throw_with_spin, usual_dials }
+import ../playing {
+  choose, cuttings, dial_values, double_tap, hold_key, invite_a_stranger, open_quietly, standings,
+  throw_and_skip, throw_with_spin, usual_dials,
+}
 import ../rules/commissions { book }
 import ../rules/throws { Throw }
 import ../watching { Scene, is_same_moment, points_of }
@@ -121,6 +124,16 @@ test "the arrows and the buttons move the trial spin by 1, wherever the focus is
   }
 
   expect tab.value("Spin") == "20"
+}
+
+test "an arrow with Ctrl leaves the trial spin alone" {
+  tab = open_quietly()
+  throw_and_skip(tab)
+  tab.click("Study the tumble")
+  tab.press_in("Close", "ctrl+up")
+  expect tab.value("Trial spin") == "20"
+  tab.press_in("Close", "up")
+  expect tab.value("Trial spin") == "21"
 }
 
 test "the pose and the outline keep up with a drag, and T and H do nothing after any click" {
