@@ -6,8 +6,10 @@ limits site
   // No other module can wipe the album.
   only site/src/shelf, site/src/sound may use Storage
   only site/src/shelf may use Storage.set_file
-  // The shelf can be read, and be handed a throw. No other function of it can be called.
-  only site/src/shelf may use site/src/shelf.stet except site/src/shelf.album, site/src/shelf.found, site/src/shelf.is_loading, site/src/shelf.is_loaded, site/src/shelf.keep
+  // The shelf can be read, and be told of a throw. No other function of it can be called.
+  only site/src/shelf may use site/src/shelf.stet except site/src/shelf.state, site/src/shelf.shown, site/src/shelf.album, site/src/shelf.hold_shown, site/src/shelf.keep
+  // A view gets only the album's state and what's shown, so it can't give a score away early.
+  only site/src/shelf, site/src/game may use site/src/shelf.album, site/src/shelf.hold_shown, site/src/shelf.keep
   // The study can't ask for a throw or a hint, and nothing else can use a trial spin.
   only site/src/app, site/src/views/controls may use site/src/game.throw_or_skip
   only site/src/app, site/src/views/cutter may use site/src/game.take_hint

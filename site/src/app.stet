@@ -91,7 +91,7 @@ view Masthead() {
     <h1>"The Tumbling Silhouette"</h1>
     <span class="tally">
       <Icon name={icons.star}/>
-      if shelf.is_loaded { "{game.album.total_stars()}" } else { "?" }
+      if shelf.state == :loaded { "{shelf.shown.total_stars()}" } else { "?" }
       " of {book.size * star_scores.size}"
       <span class="sr-only">" stars"</span>
     </span>

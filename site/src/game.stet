@@ -1,6 +1,6 @@
 // The state of play, and the only ways to change it.
 import ./drawing/models { Model }
-import ./rules/albums { Album, Attempt, Best }
+import ./rules/albums { Attempt, Best }
 import ./rules/commissions { Commission, book, stranger }
 import ./rules/dials { Dial }
 import ./rules/flights { Flight }
@@ -15,12 +15,7 @@ import ./shelf
 const longest_frame_ms = 100.0
 const stranger_count = 9999
 
-// A throw is saved as it leaves the hand, so it counts even if nobody stays to watch. The album
-// doesn't give its score away before the cutter does. Throws that load meanwhile show at once.
-var album_at_launch = Album()
-pub live album = if @is_throwing { @album_at_launch.including(shelf.found) } else { shelf.album }
-
-// Play begins once the album has been read, since that decides the first commission.
+// The page opens once the album is no longer awaited, since it decides the first commission.
 pub var is_open = false
 pub var commission = book[0]
 pub var sitting = Sitting(@commission.target())
@@ -80,7 +75,7 @@ pub fn throw_or_skip() {
   Window.scroll_into_view("room")
   @picked = none
   if @sitting.launch(@aim) {
-    @album_at_launch = shelf.album
+    shelf.hold_shown()
     save(@aim)
   } else {
     @sitting.finish()
@@ -104,7 +99,7 @@ action flash_in_passing() {
   await sleep(Duration.from_ms((flash_seconds * 1000.0).to_int_clamped()))
 }
 
-// Misses and strangers stay out of the album.
+// A throw counts even if nobody stays to watch it. Misses and strangers stay out of the album.
 fn save(throw: Throw) {
   if not book.has(@commission) { return }
   score = @sitting.target.score(throw) else return
@@ -133,7 +128,7 @@ pub fn take_up_stranger() { take_up(stranger(u32(1 + Random.below(stranger_count
 pub fn take_up_next() {
   // A recalled cutout may have a star that its saved score hasn't, so this may come back to it.
   if book.find(@commission) is some(place)
-      and @album.next_unmatched(place + 1) is some(next)
+      and shelf.shown.next_unmatched(place + 1) is some(next)
       and next != place {
     take_up(book[next])
   } else {
@@ -144,17 +139,11 @@ pub fn take_up_next() {
 task open {
   run while not @is_open
 
-  await until not shelf.is_loading
-  begin(book[@album.next_unmatched(0) else 0])
-  @is_open = true
-}
+  await until shelf.state != :awaited
 
-// Storage that never answers mustn't leave the page blank.
-task open_anyway {
-  run while not @is_open
-
-  await sleep(2s)
-  begin(@commission)
+  // An album that's late can't say which profiles are still unmatched.
+  place = if shelf.state == :late { 0 } else { shelf.album.next_unmatched(0) else 0 }
+  begin(book[place])
   @is_open = true
 }
 

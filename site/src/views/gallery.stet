@@ -25,7 +25,7 @@ pub view Gallery(on.close) {
       }
     </ul>
     <footer>
-      if game.album.next_unmatched(0) is none {
+      if shelf.shown.next_unmatched(0) is none {
         <p>"Every profile in the book has its likeness. The cutter bows."</p>
       }
       <button
@@ -43,7 +43,7 @@ pub view Gallery(on.close) {
 
 view Entry(commission: Commission, on.choose) {
   live target = commission.target()
-  live best = game.album.best(commission.title)
+  live best = shelf.shown.best(commission.title)
   live cutout = if @best is some(best) { @target.cutout(best.throw) } else { none }
 
   <button class="plain entry" aria-current={commission == game.commission} on.click={on.choose()}>
@@ -53,7 +53,7 @@ view Entry(commission: Commission, on.choose) {
       if @best is some(best) {
         <Stars score={best.score}/>
         "{best.score}%"
-      } else if shelf.is_loaded {
+      } else if shelf.state == :loaded {
         "Not tried"
       } else {
         "Not loaded"
