@@ -100,6 +100,8 @@ pub fn standings(tab: BrowserTab) -> List<Text> {
   was_closed = tab.count(css(".gallery")) == 0
   if was_closed { tab.click("Album") }
   found = tab.texts(css(".standing"))
-  if was_closed { tab.click("Close") }
+
+  // A click on Close would move the test to Chromium, which is slower.
+  if was_closed { tab.press("escape") }
   found
 }
