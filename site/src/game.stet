@@ -6,9 +6,10 @@ import ./rules/dials { Dial }
 import ./rules/flights { Flight }
 import ./rules/geometry { Point }
 import ./rules/hints { Hint }
-import ./rules/sittings { Sitting, Step, flash_seconds }
+import ./rules/sittings { Sitting }
 import ./rules/studies { Study }
 import ./rules/throws { Throw }
+import ./rules/tosses { Step, flash_seconds }
 import ./shelf
 
 // A hidden tab gets no frames, so a throw picks up where it left off.
@@ -29,7 +30,7 @@ pub live cutters_pose = Flight(@model.body, @commission.throw).pose_at_beam()
 pub live phase = @sitting.phase()
 pub live is_throwing = @phase != :finished
 pub live is_paused = @sitting.is_paused()
-pub live is_flashing = @phase == :flashing or (@phase == :falling and flash_in_passing.running)
+pub live is_flashing = @phase == :flashing or (@phase == :flying_on and flash_in_passing.running)
 pub live progress = @sitting.toss?.progress() else 0.0
 pub live last_passage = @sitting.toss?.flight.throw.passage()
 pub live cutouts = @sitting.cutouts
@@ -74,9 +75,10 @@ pub fn throw_or_skip() {
   // In a small window, reaching the dials may have scrolled the room away.
   Window.scroll_into_view("room")
   @picked = none
-  if @sitting.launch(@aim) {
+  throw = @aim
+  if @sitting.launch(throw) {
     shelf.hold_shown()
-    save(@aim)
+    save(throw)
   } else {
     @sitting.finish()
   }

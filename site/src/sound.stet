@@ -3,7 +3,7 @@ import browser
 import storage
 import ./game
 import ./rules/grades { stars }
-import ./rules/sittings { cutting_seconds }
+import ./rules/tosses { cutting_seconds }
 import ./views/scissors { snip_count }
 
 const chord = [392.0, 523.25, 659.25, 783.99]
@@ -38,7 +38,7 @@ task accompany {
         await sleep(110ms)
       }
     }
-    :flashing | :falling | :laying => return
+    :flashing | :flying_on | :laying => return
   }
 }
 

@@ -1,114 +1,11 @@
-// A sitting is all the throws that are made at one target. Each goes through its phases just once.
+// A sitting is all the throws that are made at one target, with their flashes and their cutouts.
 import ./flights { Flight }
-import ./geometry { Pose }
 import ./outlines { Outline }
 import ./shadows
 import ./silhouettes { likeness }
 import ./targets { Cutout, Target }
 import ./throws { Throw }
-
-// A flight is shown this many times slower than life.
-const slow_motion = 2.4
-
-pub const flash_seconds = 0.55
-pub const cutting_seconds = 1.4
-
-// A paused throw is stepped along its flight by this much.
-const step_seconds = 0.05
-
-pub type Step = back | forward
-
-pub type Phase = flying | flashing | falling | cutting | laying | finished
-
-// One throw as it plays out.
-pub data Toss {
-  flight: Flight,
-  phase: Phase = :flying,
-  // How long it has been in its phase. A fall counts from the beam, so this is negative if the
-  // object has been stepped back to before it.
-  seconds: F64 = 0.0,
-  // While it's paused, how long the object has flown.
-  paused_at: F64? = none,
-}
-
-fn Toss.next_phase(self) -> Phase {
-  match @phase {
-    :flying => if @flight.throw.passage() == :through { :flashing } else { :finished }
-    :flashing => :falling
-    :falling => :cutting
-    :cutting => :laying
-    :laying | :finished => :finished
-  }
-}
-
-fn Toss.phase_seconds(self) -> F64 {
-  throw = @flight.throw
-  match @phase {
-    :flying if throw.passage() == :through => throw.seconds_to_beam() * slow_motion
-    :flying => throw.seconds_to_land() * slow_motion + 0.4
-    :flashing => flash_seconds
-    :falling => 0.45
-    :cutting => cutting_seconds
-    :laying => 0.6
-    :finished => F64.infinity()
-  }
-}
-
-// How much of its phase has gone by, which is 1 at its end.
-pub fn Toss.progress(self) -> F64 { @seconds / @phase_seconds() }
-
-// Whether the object is between the hand and the cushions. A miss lies there for a moment at the
-// end of its flying phase.
-fn Toss.is_in_air(self) -> Bool {
-  match @phase {
-    :flying => @seconds < @flight.throw.seconds_to_land() * slow_motion
-    :flashing => true
-    :falling => @progress() < 1.0
-    else => false
-  }
-}
-
-// How long the object has been in the air. Time stands still for the flash.
-fn Toss.flight_seconds(self) -> F64 {
-  if @paused_at is some(moment) and @phase != :flashing { return moment }
-  match @phase {
-    :flying => @seconds / slow_motion
-    :flashing => @flight.throw.seconds_to_beam()
-    :falling if @seconds < 0.0 => @flight.throw.seconds_to_beam() + @seconds / slow_motion
-    :falling => {
-      at_beam = @flight.throw.seconds_to_beam()
-      at_beam + (@flight.throw.seconds_to_land() - at_beam) * @progress()
-    }
-    else => @flight.throw.seconds_to_land()
-  }
-}
-
-// The reverse of flight_seconds: how far into its phase the object reaches a moment of its flight.
-fn Toss.seconds_at(self, moment: F64) -> F64 {
-  at_beam = @flight.throw.seconds_to_beam()
-  match @phase {
-    :flying => moment * slow_motion
-    :falling if moment < at_beam => (moment - at_beam) * slow_motion
-    :falling => (moment - at_beam) / (@flight.throw.seconds_to_land() - at_beam) * @phase_seconds()
-    else => @seconds
-  }
-}
-
-pub fn Toss.pose(self) -> Pose {
-  claim if @phase == :flashing { identical(result, @flight.pose_at_beam()) }
-  claim if @phase != :flashing and @paused_at is some(moment) {
-    identical(result, @flight.pose(moment))
-  }
-
-  @flight.pose(@flight_seconds())
-}
-
-// The shadow follows the object until the flash, which fixes it to the paper.
-pub fn Toss.shadow_pose(self) -> Pose {
-  claim if @phase is :flying | :flashing { identical(result, @pose()) }
-
-  if @phase == :flying { @pose() } else { @flight.pose_at_beam() }
-}
+import ./tosses { Phase, Step, Toss }
 
 pub type Sitting {
   pub readonly target: Frozen<Target>,
@@ -156,10 +53,6 @@ pub type Sitting {
   claim if @toss is some(toss) {
     identical(toss.flight, Flight(@target.object.body(), toss.flight.throw))
   }
-  // A throw is never paused once the scissors start, and its pose is for the time that it gives.
-  claim if @toss is some(toss) and toss.paused_at is some(moment) {
-    toss.phase is :flying | :flashing | :falling and identical(toss.flight_seconds(), moment)
-  }
   // A paused throw stays still until the player moves it. Stepping and skipping use end_phase.
   claim every method except [step, go_on, finish, end_phase] {
     if old @is_paused() { identical(self, old self) }
@@ -196,11 +89,14 @@ pub fn Sitting.new(take target: Target, best: Throw? = none) -> Sitting {
 
 pub fn Sitting.phase(self) -> Phase { @toss?.phase else :finished }
 
-pub fn Sitting.paused_at(self) -> F64? { try @toss?.paused_at }
+pub fn Sitting.is_paused(self) -> Bool { @toss?.is_paused else false }
 
-pub fn Sitting.is_paused(self) -> Bool { @paused_at() is not none }
+// While it's paused, how long the object has flown.
+pub fn Sitting.paused_at(self) -> F64? {
+  if @is_paused() { @toss?.flown } else { none }
+}
 
-pub fn Sitting.can_pause(self) -> Bool { @toss?.is_in_air() == true and not @is_paused() }
+pub fn Sitting.can_pause(self) -> Bool { @toss?.can_pause() else false }
 
 // A throw through the beam is owed its cutout, whether it's watched or skipped. A miss isn't.
 spec fn Sitting.cutouts_owed(self) -> Int {
@@ -221,7 +117,7 @@ pub fn Sitting.launch(edit self, throw: Throw) -> Bool {
   claim if result { not @is_paused() }
 
   if @phase() != :finished { return false }
-  @toss = Toss { flight: Flight(@target.object.body(), throw) }
+  @toss = Toss(Flight(@target.object.body(), throw))
   @throws.push(throw)
   true
 }
@@ -230,28 +126,23 @@ pub fn Sitting.launch(edit self, throw: Throw) -> Bool {
 pub fn Sitting.advance(edit self, seconds: F64) {
   claim @cutouts_owed() == old @cutouts_owed()
 
-  var is_phase_over = false
-  if edit @toss is some(toss) and toss.paused_at is none {
-    toss.seconds += seconds
-    is_phase_over = toss.seconds >= toss.phase_seconds()
-  }
-
+  is_phase_over = if edit @toss is some(toss) { toss.advance(seconds) } else { false }
   if is_phase_over { @end_phase() }
 }
 
 // Stops the object just where it is.
 pub fn Sitting.pause(edit self) {
   claim if old @can_pause() { @is_paused() } else { identical(self, old self) }
-  claim identical(@toss?.flight_seconds(), old @toss?.flight_seconds())
+  claim identical(@toss?.flown, old @toss?.flown)
   claim @phase() == old @phase()
   claim @cutouts_owed() == old @cutouts_owed()
 
-  if @can_pause() and edit @toss is some(toss) { toss.paused_at = toss.flight_seconds() }
+  if edit @toss is some(toss) { toss.pause() }
 }
 
 // Moves a paused object along its flight, which ends at the hand and at the cushions.
 pub fn Sitting.step(edit self, step: Step) {
-  claim if old @toss is some(toss) and toss.paused_at is some(from) {
+  claim if old @toss is some(toss) and old @paused_at() is some(from) {
     wanted = if step == :forward { from + 0.05 } else { from - 0.05 }
     identical(@paused_at(), some(wanted.clamp(0.0, toss.flight.throw.seconds_to_land())))
   } else {
@@ -259,35 +150,26 @@ pub fn Sitting.step(edit self, step: Step) {
   }
 
   // No step gets past the beam without the flash, or sets it off early.
-  claim if old @phase() == :flying and @toss is some(toss) and toss.paused_at is some(to) {
+  claim if old @phase() == :flying and @toss is some(toss) and @paused_at() is some(to) {
     throw = toss.flight.throw
     @flashes.has(@throws.size) == (throw.passage() == :through and to >= throw.seconds_to_beam())
   }
 
   claim @cutouts_owed() == old @cutouts_owed()
 
-  throw = @toss?.flight.throw else return
-  from = @paused_at() else return
-  wanted = if step == :forward { from + step_seconds } else { from - step_seconds }
-  to = wanted.clamp(0.0, throw.seconds_to_land())
+  if not @is_paused() { return }
+  to = @toss?.step_end(step) else return
 
   // The flash catches the object in the beam, and then lets it go to where the step ends.
-  if @phase() == :flying and throw.passage() == :through and to >= throw.seconds_to_beam() {
-    @end_phase()
-  }
-
-  if @phase() == :flashing { @end_phase() }
-  if edit @toss is some(toss) {
-    toss.seconds = toss.seconds_at(to)
-    toss.paused_at = to
-  }
+  if @toss?.is_flash_due_by(to) == true { @end_phase() }
+  if edit @toss is some(toss) { toss.pause_at(to) }
 }
 
 pub fn Sitting.go_on(edit self) {
   claim not @is_paused() and @phase() == old @phase()
   claim @cutouts_owed() == old @cutouts_owed()
 
-  if edit @toss is some(toss) { toss.paused_at = none }
+  if edit @toss is some(toss) { toss.go_on() }
 }
 
 // Skips to the result of the throw that's under way, if there is one.
@@ -303,15 +185,15 @@ pub fn Sitting.finish(edit self) {
 }
 
 fn Sitting.end_phase(edit self) {
-  toss = @toss else return
-  next = toss.next_phase()
-  if next == :flashing {
-    @flashes.push(@throws.size)
-    @pending = @target.cutout(toss.flight.throw)
-  }
+  if edit @toss is some(toss) {
+    toss.end_phase()
+    if toss.phase == :flashing {
+      @flashes.push(@throws.size)
+      @pending = @target.cutout(toss.flight.throw)
+    }
 
-  if next == :finished and @pending.take() is some(cutout) { @cutouts.push(cutout) }
-  @toss = Toss { flight: toss.flight, phase: next }
+    if toss.phase == :finished and @pending.take() is some(cutout) { @cutouts.push(cutout) }
+  }
 }
 
 // From the flash on, the shadow on the screen is the one that's cut out and scored.

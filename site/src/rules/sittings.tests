@@ -16,7 +16,7 @@ test "a throw has one flash and one cutout, at any frame rate" {
   var sitting = new_sitting()
   expect sitting.launch(Throw { spin: 45 })
   seen = phases_seen(edit sitting, each(0.004, 0.017, 0.3, 1000.0))
-  expect seen == [:flying, :flashing, :falling, :cutting, :laying, :finished]
+  expect seen == [:flying, :flashing, :flying_on, :cutting, :laying, :finished]
   sitting.advance(1000)
   sitting.finish()
   expect sitting.flashes == [1]
@@ -36,7 +36,7 @@ test "the flash holds the object exactly in the beam, however late the frame was
   sitting.advance(7)
   sitting.advance(0.2)
   toss = sitting.toss else panic("it was thrown")
-  expect toss.phase == :flashing and toss.flight_seconds() == Throw {}.seconds_to_beam()
+  expect toss.phase == :flashing and toss.flown == Throw {}.seconds_to_beam()
 }
 
 test "a second throw is refused until the first is over, and skipping loses nothing" {
@@ -94,7 +94,7 @@ test "a throw can be paused until it lands, and a pause at every frame changes n
   expect not paused.can_pause()
   expect watched.launch(throw) and paused.launch(throw)
   while watched.phase() != :finished {
-    moment = (watched.toss else panic("it was thrown")).flight_seconds()
+    moment = (watched.toss else panic("it was thrown")).flown
     paused.pause()
     expect paused.is_paused() == (moment < throw.seconds_to_land())
     if paused.paused_at() is some(shown) {
@@ -114,9 +114,7 @@ test "a throw can be paused until it lands, and a pause at every frame changes n
 
 type Move = wait | pause | back | forward | go_on
 
-fn moment_of(sitting: Sitting) -> F64 {
-  (sitting.toss else panic("it was thrown")).flight_seconds()
-}
+fn moment_of(sitting: Sitting) -> F64 { (sitting.toss else panic("it was thrown")).flown }
 
 test "however it's paused and stepped, a throw never jumps, and ends as a skipped one does" (
   throw: Throw,
@@ -130,7 +128,7 @@ test "however it's paused and stepped, a throw never jumps, and ends as a skippe
   landed = throw.seconds_to_land()
   for (move, count) in moves {
     for _ in 0..count % 32 {
-      (before, was_paused) = (min(moment_of(sitting), landed), sitting.is_paused())
+      (before, was_paused) = (moment_of(sitting), sitting.is_paused())
       match move {
         :wait => sitting.advance(0.01)
         :pause => sitting.pause()
@@ -139,7 +137,8 @@ test "however it's paused and stepped, a throw never jumps, and ends as a skippe
         :go_on => sitting.go_on()
       }
 
-      moved = min(moment_of(sitting), landed) - before
+      moved = moment_of(sitting) - before
+      expect 0.0 <= moment_of(sitting) <= landed
       expect match move {
         :wait if not was_paused => -1e-9 < moved < 0.03
         :back if was_paused => (moved + min(0.05, before)).abs() < 1e-9
@@ -166,6 +165,6 @@ test "a step over the beam has the one flash, and a throw that's stepped back fl
   sitting.go_on()
   sitting.advance(0.24)
   expect (moment_of(sitting) - 0.2).abs() < 1e-9
-  expect phases_seen(edit sitting, 0.017) == [:falling, :cutting, :laying, :finished]
+  expect phases_seen(edit sitting, 0.017) == [:flying_on, :cutting, :laying, :finished]
   expect sitting.flashes == [1] and sitting.cutouts.map(cutout => cutout.score) == [100]
 }

@@ -3,14 +3,14 @@ import icons { Icon }
 import ../game
 import ../rules/grades { star_scores, stars }
 import ../rules/silhouettes { Percent }
-import ../rules/sittings { Phase }
+import ../rules/tosses { Phase }
 import ./rating { Stars }
 
 table commentary(phase: Phase) -> Str {
-  :flying               => "Up it goes…"
-  :flashing or :falling => "Flash!"
-  :cutting              => "Snip, snip, snip…"
-  :laying or :finished  => "Now, let me see…"
+  :flying                 => "Up it goes…"
+  :flashing or :flying_on => "Flash!"
+  :cutting                => "Snip, snip, snip…"
+  :laying or :finished    => "Now, let me see…"
 }
 
 fn opinion(score: Percent) -> Str {

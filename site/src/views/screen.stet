@@ -2,7 +2,7 @@
 import ../drawing/paths { pixels_per_meter }
 import ../game
 import ../rules/shadows { light_radius }
-import ../rules/sittings { Toss }
+import ../rules/tosses { Toss }
 import ./scenery { PaperScreen }
 import ./scissors { Scissors }
 
