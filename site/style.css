@@ -1,4 +1,5 @@
 @import "stet/look";
+@import "./layouts.css";
 
 @palette { color: #d9a845; gray: warm }
 
@@ -30,9 +31,4 @@ h2 {
   font-size: 0.85rem;
   letter-spacing: 0.14em;
   text-transform: uppercase;
-}
-
-/* In a small window the Throw button is pinned to the bottom, where it mustn't hide the focus. */
-@media (max-width: 44rem), (min-width: 35rem) and (max-height: 30rem) {
-  :root { scroll-padding-bottom: 5rem }
 }

@@ -9,13 +9,3 @@ p { margin: 0; line-height: 1.3 }
 .next { border: 1px solid var(--brass); color: var(--brass) }
 .row { --gap: 0.4rem }
 button { padding-inline: 0.6rem }
-
-@media (max-width: 70rem) {
-  .cutter { align-self: start }
-}
-
-@media (max-width: 44rem), (min-width: 35rem) and (max-height: 30rem) {
-  .cutter { grid-area: cutter; gap: 0.2rem; padding: 0.5rem 0.75rem; border-block: 1px solid var(--seam) }
-  .verdict { min-height: 3.4rem }
-  .score strong { font-size: 1.35rem }
-}

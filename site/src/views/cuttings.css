@@ -1,6 +1,5 @@
 .cuttings {
   display: flex;
-  grid-column: 1 / -1;
   align-items: center;
   gap: 1rem;
   min-width: 0;
@@ -26,7 +25,3 @@ button {
 
 button:hover { background: var(--walnut) }
 button[aria-current="true"] { border-color: var(--brass) }
-
-@media (max-width: 44rem), (min-width: 35rem) and (max-height: 30rem) {
-  .cuttings { grid-area: cuttings }
-}

@@ -36,22 +36,3 @@ button {
 .back { grid-area: back }
 #toggle { grid-area: toggle }
 .forward { grid-area: forward }
-
-@media (max-width: 44rem) {
-  .flown, button { font-size: 0.85rem }
-  button { height: auto; min-height: 0; padding-block: 0.2rem }
-}
-
-/* On a phone they stand on either side of the frame, where nothing flies. */
-@media (max-width: 44rem) and (max-aspect-ratio: 4 / 5), (min-width: 35rem) and (max-height: 30rem) {
-  .playback {
-    inset: 10% 1.5% auto;
-    grid-template: "time . toggle" 2.75rem "back . forward" 2.75rem / 25% 1fr 25%;
-    gap: 0.6rem 0;
-    width: auto;
-  }
-
-  .flown { padding-inline: 0; background: none }
-  .flown, button { font-size: 0.92rem }
-  button { height: 100% }
-}

@@ -25,7 +25,3 @@ text { fill: var(--ink); text-anchor: middle }
 }
 
 @keyframes stamp { from { scale: 2; opacity: 0 } }
-
-@media (max-width: 44rem) and (max-aspect-ratio: 4 / 5), (min-width: 35rem) and (max-height: 30rem) {
-  .portrait { width: 46%; margin-bottom: -4% }
-}

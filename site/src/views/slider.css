@@ -27,11 +27,3 @@ button {
   border-radius: 50%;
   touch-action: manipulation;
 }
-
-/* Where there's less room, the buttons move down to the ends of the slider. */
-@media (max-width: 52rem), (max-height: 30rem) {
-  .dial { grid-template-columns: auto 1fr auto }
-  .name, .reading { grid-area: 1 / 1 / 2 / 4; margin: 0 }
-  input { grid-area: 2 / 2; height: 2rem }
-  .marks { grid-column: 2; top: -0.25rem }
-}

@@ -31,28 +31,3 @@ figcaption { margin: 0; color: var(--faded); font-size: 0.92rem; font-style: ita
 .hatch { stroke: #8b8f96; stroke-width: 0.6 }
 .sheen { stroke: #d9dbe0; stroke-width: calc(2.6px * var(--point)); stroke-linejoin: round }
 .pencil { fill: none; stroke: #55595f; stroke-width: calc(1.1px * var(--point)); stroke-linejoin: round }
-
-@media (max-width: 44rem), (max-height: 30rem) {
-  dialog.study { padding: 0.2rem 0.9rem 0.7rem }
-  .outcome p { flex-wrap: wrap; gap: 0 0.5rem; font-size: 1.05rem; line-height: 1.2 }
-}
-
-/* On a phone that's upright, the poses stand under the profile. */
-@media (max-width: 44rem) and (max-aspect-ratio: 4 / 5) {
-  dl { justify-content: space-between; gap: 0 }
-  dl div { flex-direction: column; align-items: center; line-height: 1.25 }
-  .pictures { --height: max(100dvh - 21rem, 12rem); flex-wrap: wrap }
-  figure { max-width: min(var(--height) * 0.36, 48%) }
-  .tracing { flex: 100%; max-width: none }
-  .tracing svg { max-width: calc(var(--height) * 0.64); margin-inline: auto }
-}
-
-/* On one that's sideways, the rest shares two rows. */
-@media (min-width: 35rem) and (max-height: 30rem) {
-  dialog.study { grid-template-columns: 1fr 19.5rem; gap: 0.2rem 1rem }
-  .study > :global(header), dl { grid-area: 1 / 1 / 2 / 3 }
-  .study :global(h2) { flex: none }
-  dialog.study dl { align-self: center; gap: 0 1rem; margin-inline: 6.5rem 3rem; font-size: 0.92rem }
-  .pictures { grid-column: 1 / 3 }
-  figure { max-width: calc(100dvh - 11rem) }
-}
