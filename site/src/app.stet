@@ -1,6 +1,7 @@
 import icons { Icon }
 import widgets/shortcuts
 import ./game
+import ./ids
 import ./rules/commissions { book }
 import ./rules/grades { star_scores }
 import ./rules/sittings { Sitting }
@@ -55,7 +56,7 @@ view Page() {
     <Masthead/>
     <main>
       <div class="wall">
-        <div id="room" class="room">
+        <div id={ids.room} class="room">
           <Stage/>
           <Portrait/>
           <Playback/>

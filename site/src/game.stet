@@ -1,5 +1,6 @@
 // The state of play, and the only ways to change it.
 import ./drawing/models { Model }
+import ./ids
 import ./rules/albums { Attempt, Best }
 import ./rules/commissions { Commission, book, stranger }
 import ./rules/dials { Dial }
@@ -27,6 +28,7 @@ var picked: Int? = none
 pub live model = Model(@commission.object.body())
 pub live plan = Flight(@model.body, @aim)
 pub live cutters_pose = Flight(@model.body, @commission.throw).pose_at_beam()
+pub live is_pose_shown = @next_hint != :pose
 pub live phase = @sitting.phase()
 pub live is_throwing = @phase != :finished
 pub live is_paused = @sitting.is_paused()
@@ -73,7 +75,7 @@ pub fn use_trial(study: Study) { @aim = study.trial }
 
 pub fn throw_or_skip() {
   // In a small window, reaching the dials may have scrolled the room away.
-  Window.scroll_into_view("room")
+  Window.scroll_into_view(ids.room)
   @picked = none
   throw = @aim
   if @sitting.launch(throw) {

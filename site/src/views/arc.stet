@@ -21,12 +21,14 @@ pub view Arc(on.grab: PointerEvent) {
         <LifeSize model={game.model} pose={game.plan.pose(@throw.seconds_to_beam() * share)}/>
       </g>
     }
-    if game.next_hint != :pose { <CuttersPose/> }
+    if game.is_pose_shown { <CuttersPose/> }
     for i in 1..dot_count {
       at = paths.pixels(@throw.position(@throw.seconds_to_land() * F64(i) / F64(dot_count)))
       <circle class="dot" cx={at.x} cy={at.y} r="2.4"/>
     }
     if @throw.passage() == :through { <circle class="crossing" cy={@crossing.y.round()} r="5"/> }
+    // Stet has an element follow the pointer past its edges only if it has on.pointermove too. The
+    // moves then bubble up to the stage, which does the dragging.
     <g
       class="handle"
       transform={paths.translation(@throw.peak())}

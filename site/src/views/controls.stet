@@ -1,5 +1,7 @@
 // The bench where a throw is set up.
 import ../game
+import ../ids
+import ./buttons { OnceButton }
 import ./globe { Globe }
 import ./slider { Slider }
 
@@ -32,7 +34,9 @@ pub view Controls() {
       <h2>"The spin"</h2>
       <Slider dial={:spin}/>
       <p class="note">"About {game.aim.turns_to_beam().abs().to_fixed(2)} turns on the way."</p>
-      <ThrowButton/>
+      <OnceButton id={ids.throw_button} class="primary throw" on.press={game.throw_or_skip()}>
+        if game.is_throwing { "Skip ahead" } else { "Throw" }
+      </OnceButton>
     </section>
   </div>
 }
@@ -52,16 +56,4 @@ view Tricks() {
       </button>
     }
   </div>
-}
-
-view ThrowButton() {
-  fn press(event: PointerEvent) {
-    // The second half of a double click would skip the throw that the first half began.
-    if event.click_count == 2 { return }
-    game.throw_or_skip()
-  }
-
-  <button id="throw" class="primary throw" on.click={press(event)}>
-    if game.is_throwing { "Skip ahead" } else { "Throw" }
-  </button>
 }

@@ -8,4 +8,4 @@ p { margin: 0; line-height: 1.3 }
 .score strong { font-size: 1.7rem; font-weight: 400 }
 .next { border: 1px solid var(--brass); color: var(--brass) }
 .row { --gap: 0.4rem }
-button { padding-inline: 0.6rem }
+.hint, .next { padding-inline: 0.6rem }

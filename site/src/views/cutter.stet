@@ -4,6 +4,7 @@ import ../game
 import ../rules/grades { star_scores, stars }
 import ../rules/silhouettes { Percent }
 import ../rules/tosses { Phase }
+import ./buttons { OnceButton }
 import ./rating { Stars }
 
 table commentary(phase: Phase) -> Str {
@@ -40,14 +41,13 @@ pub view Cutter() {
     <p class="remark">"“{game.commission.remark}”"</p>
     <div class="verdict" role="status"><Verdict/></div>
     <div class="row">
-      // The second half of a double click would take the next hint, or the next profile, too.
-      <button on.click={if event.click_count != 2 { game.take_hint() }}>
+      <OnceButton class="hint" on.press={game.take_hint()}>
         <Icon name={icons.lightbulb}/>{game.next_hint.label}
-      </button>
+      </OnceButton>
       if game.sitting.cutouts.any(cutout => stars(cutout.score) > 0) {
-        <button class="next end" on.click={if event.click_count != 2 { game.take_up_next() }}>
+        <OnceButton class="next end" on.press={game.take_up_next()}>
           "Next profile" <Icon name={icons.arrow_right}/>
-        </button>
+        </OnceButton>
       }
     </div>
   </section>

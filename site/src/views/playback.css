@@ -34,5 +34,5 @@ button {
 }
 
 .back { grid-area: back }
-#toggle { grid-area: toggle }
+.toggle { grid-area: toggle }
 .forward { grid-area: forward }

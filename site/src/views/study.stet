@@ -2,6 +2,7 @@
 import ../drawing/paths { pixels_per_meter }
 import ../drawing/solid { Solid }
 import ../game
+import ../ids
 import ../rules/dials { Dial }
 import ../rules/geometry { Pose }
 import ../rules/outlines { Outline }
@@ -24,7 +25,7 @@ pub view StudyPanel(cutout: Cutout, on.close) {
   fn use_spin() {
     game.use_trial(@study)
     on.close()
-    Window.focus("throw")
+    Window.focus(ids.throw_button)
   }
 
   // The arrows work wherever the focus is, such as on a button that has just been clicked.
@@ -49,7 +50,7 @@ pub view StudyPanel(cutout: Cutout, on.close) {
     <div class="pictures">
       <Tracing outline={@preview.outline}/>
       <Posed class="mine" caption="Your pose" pose={@preview.pose}/>
-      if game.next_hint != :pose {
+      if game.is_pose_shown {
         <Posed class="cutters" caption="The cutter’s pose" pose={game.cutters_pose}/>
       }
     </div>
