@@ -1,7 +1,6 @@
 import icons { Icon }
 import widgets/shortcuts
 import ./game
-import ./ids
 import ./rules/commissions { book }
 import ./rules/grades { star_scores }
 import ./rules/sittings { Sitting }
@@ -15,9 +14,7 @@ import ./views/gallery { Gallery }
 import ./views/help { Help }
 import ./views/notice { AlbumNotice }
 import ./views/panel { ClickShield }
-import ./views/playback { Playback }
-import ./views/portrait { Portrait }
-import ./views/stage { Stage }
+import ./views/room { Room }
 import ./views/study { StudyPanel }
 
 // A crash or another tab can undo a text that's stored, so only the sound switch stores one.
@@ -55,24 +52,7 @@ view Page() {
   <div class="parlor dark" on.keydown={press(event)}>
     <Masthead/>
     <main>
-      <div class="wall">
-        <div id={ids.room} class="room">
-          <Stage/>
-          <Portrait/>
-          <Playback/>
-          if game.laid is not none {
-            <button
-              class="open-study"
-              on.click={
-                panel.note_click(event, opens_panel: true)
-                @studied = game.laid
-              }
-            >
-              "Study the tumble"
-            </button>
-          }
-        </div>
-      </div>
+      <Room on.study={@studied = game.laid}/>
       <div class="bench">
         <AlbumNotice/>
         <Controls/>
@@ -83,7 +63,7 @@ view Page() {
     if @shows_album { <Gallery on.close={@shows_album = false}/> }
     if @shows_help { <Help on.close={@shows_help = false}/> }
     if @studied is some(cutout) { <StudyPanel cutout={cutout} on.close={@studied = none}/> }
-    <ClickShield/>
+    <ClickShield layer={:page}/>
   </div>
 }
 

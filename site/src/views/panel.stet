@@ -3,17 +3,34 @@ import widgets/dialog
 
 const double_click_time = 500ms
 
-// Where in the window a panel, or the button that opens one, has just been clicked.
-data Click { x: F64, y: F64, opens_panel: Bool }
+// A click that opens or closes a panel puts another layer under the pointer, and a double click's
+// second half would land on that. Stet keeps it from a button, but not from a slider or anything
+// that's dragged. So for a moment, a shield lies on that layer at the spot that was clicked.
+pub type Layer = page | panel
 
-var last_click: Click? = none
+data Shield { layer: Layer, x: F64, y: F64 }
 
-pub action note_click(event: PointerEvent, opens_panel: Bool = false) {
+var shield: Shield? = none
+
+action raise_shield(layer: Layer, event: PointerEvent) {
   restart if running
 
-  @last_click = Click { x: event.client_x, y: event.client_y, opens_panel }
+  @shield = Shield { layer, x: event.client_x, y: event.client_y }
   await sleep(double_click_time)
-  @last_click = none
+  @shield = none
+}
+
+// A button that opens a panel over itself.
+pub view PanelOpener(children: view(), on.open, ...button) {
+  <button
+    on.click={
+      raise_shield(:panel, event)
+      on.open()
+    }
+    ...
+  >
+    children()
+  </button>
 }
 
 // A dialog in the parlor's colors.
@@ -23,7 +40,7 @@ pub view Panel(title: Str, is_wide: Bool = false, children: view(), on.close, ..
     class.broad={is_wide}
     aria-label={title}
     on.close={on.close()}
-    on.pointerup={note_click(event)}
+    on.pointerup={raise_shield(:page, event)}
     ...
   >
     <header>
@@ -33,23 +50,19 @@ pub view Panel(title: Str, is_wide: Bool = false, children: view(), on.close, ..
       </button>
     </header>
     children()
-    <ClickShield is_in_panel={true}/>
+    <ClickShield layer={:panel}/>
   </dialog.Dialog>
 }
 
-// It lies under a click in a panel, and takes the second half of a double click if the first closed
-// the panel. Stet keeps that from a button, but not from a slider or anything that's dragged. One
-// that's in a panel does the same for the click that opened it.
-pub view ClickShield(is_in_panel: Bool = false) {
-  click = @last_click else return
-
-  if click.opens_panel != is_in_panel { return }
-
-  <div
-    class="shield"
-    style.left="{click.x}px"
-    style.top="{click.y}px"
-    on.pointerup={event.stop_propagation()}
-    on.mousedown={event.prevent_default()}
-  ></div>
+// Each layer draws one of these, over all else that it has.
+pub view ClickShield(layer: Layer) {
+  if @shield is some(shield) and shield.layer == layer {
+    <div
+      class="shield"
+      style.left="{shield.x}px"
+      style.top="{shield.y}px"
+      on.pointerup={event.stop_propagation()}
+      on.mousedown={event.prevent_default()}
+    ></div>
+  }
 }

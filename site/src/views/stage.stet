@@ -9,7 +9,7 @@ import ./scenery { Cushions, Hand, Lantern }
 import ./screen { Screen, ShadowsEdge }
 
 // It holds every legal throw of every object, and those land well to the right of the beam. If this
-// changes, so does the screen's place in app.css.
+// changes, so does the screen's place in room.css.
 const left = -440.0
 const top = -350.0
 const width = 1080.0

@@ -1,11 +1,11 @@
 // Whether a throw can be seen all the way from the hand to the cushions.
 import test_tabs { BoundingBox, BrowserTab, css }
-import ./measuring { is_within_sides, place_of }
-import ./playing { open_phone, open_quietly }
-import ./rules/bodies { body_radius }
-import ./rules/dials { Dial }
-import ./rules/objects { Object }
-import ./rules/throws { Throw }
+import ../measuring { is_within_sides, place_of }
+import ../playing { open_phone, open_quietly }
+import ../rules/bodies { body_radius }
+import ../rules/dials { Dial }
+import ../rules/objects { Object }
+import ../rules/throws { Throw }
 
 with test_tabs
 
