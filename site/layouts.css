@@ -14,7 +14,17 @@
    members' conditions. Each block builds on the ones above it that apply. This sheet comes before the
    views' own, so a selector here names a parent to outweigh theirs. */
 
-/* WIDE. Each part of the bench has an area, which the layouts below move about. */
+/* WIDE. The stage is just to the left of the frame, and their tops are level. calc() can't read or
+   make an fr, so the shares restate the columns. */
+.room {
+  grid-template-columns: 900fr 380fr;
+  --frame-share: calc(380 / (900 + 380));
+  --stage-share: calc(1 - var(--frame-share));
+  --stage-x: calc(-1 * var(--stage-span));
+  --stage-y: 0;
+}
+
+/* Each part of the bench has an area, which the layouts below move about. */
 .bench { grid-template: "notice notice" "controls cutter" "cuttings cuttings" / 900fr 380fr }
 .bench .controls { grid-area: controls; grid-template: "arc globe axis spin" / 1fr 0.8fr 1.25fr 1.2fr }
 .bench .unloaded { grid-area: notice }
@@ -105,17 +115,20 @@
     z-index: 1;
   }
 
+  /* The frame is centered above the stage, and hangs a little way over its top. */
   .wall .room {
-    --screen-x: -76.5px;
-    --screen-y: 449.4px;
-    --screen-scale: 0.765;
+    --frame-share: 0.46;
+    --stage-share: 1;
+    --overhang-share: 0.04;
+    --stage-x: calc((var(--frame-width) - var(--stage-span)) / 2);
+    --stage-y: calc(var(--frame-height) - var(--room-span) * var(--overhang-share));
     display: flex;
     flex-direction: column-reverse;
     align-items: center;
     max-width: calc(var(--room-height) / 1.05);
   }
 
-  .room .portrait { width: 46%; margin-bottom: -4% }
+  .room .portrait { width: calc(var(--frame-share) * 100%); margin-bottom: calc(var(--overhang-share) * -100%) }
 
   /* The room's buttons stand on either side of the frame, where nothing flies. */
   .room .open-study {

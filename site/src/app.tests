@@ -21,6 +21,7 @@ test "the keys do what the help says" {
   tab = open_tab("/")
   tab.press("?")
   expect tab.is_visible("Throw, or skip ahead") and tab.is_visible("Pause, or go on")
+  expect tab.has_text(css("dialog"), "move it 0.05 s along its flight")
   tab.press("t")
   tab.press("escape")
   expect tab.is_visible("Throw")

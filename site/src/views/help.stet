@@ -1,5 +1,6 @@
 import widgets/shortcuts { Command }
 import ../rules/grades { star_scores }
+import ../rules/tosses { step_seconds }
 import ./panel { Panel }
 
 pub type Shortcut = throw | pause | back | forward | study | hint | album | help
@@ -37,8 +38,8 @@ pub view Help(on.close) {
       <li>
         <strong>"Pause. "</strong>
         "Stop a throw anywhere between the hand and the cushions. Back and Forward, or the comma "
-        "and period keys, move it 0.05 s along its flight, and Go on plays it from there. None of "
-        "that changes its cutout or its score."
+        "and period keys, move it {step_seconds} s along its flight, and Go on plays it from there. "
+        "None of that changes its cutout or its score."
       </li>
       <li>
         <strong>"Study the tumble. "</strong>

@@ -1,4 +1,5 @@
-/* It stands under the frame, as Study the tumble does between throws. Go on takes Pause's place. */
+/* It stands under the frame, as Study the tumble does between throws, and 29.6% is the frame's share
+   of the room. Go on takes Pause's place. */
 .playback {
   position: absolute;
   inset: auto 0.25rem 1.5% auto;

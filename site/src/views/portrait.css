@@ -8,7 +8,7 @@ text { fill: var(--ink); text-anchor: middle }
 .caption { font-size: 19px; font-style: italic }
 
 .carried {
-  translate: calc(var(--away) * var(--screen-x)) calc(var(--away) * var(--screen-y));
+  translate: calc(var(--away) * var(--screen-x) * 1px) calc(var(--away) * var(--screen-y) * 1px);
   scale: calc(1 + var(--away) * (var(--screen-scale) - 1));
 }
 

@@ -1,5 +1,6 @@
 // The cutter's profile, in its frame.
 import math { pi }
+import ../drawing/measures { frame_box }
 import ../drawing/paths
 import ../game
 import ../rules/grades { stars }
@@ -16,7 +17,7 @@ live enlargement = (0.9 / @extent).clamp(1.4, 1.9)
 pub view Portrait() {
   <svg
     class="portrait"
-    viewBox="-190 -210 380 440"
+    viewBox={frame_box.attribute()}
     role="img"
     aria-label="The profile to match: {game.commission.title}"
   >
@@ -36,7 +37,7 @@ pub view Portrait() {
 }
 
 // The cutout on its way from the screen to the frame. Where the screen is depends on the layout,
-// so the style sheet covers that part of the journey.
+// so the style sheets cover that part of the journey. room.css has the working.
 view Overlay(cutout: Cutout, progress: F64) {
   live away = (1.0 + (progress * pi).cos()) / 2.0
   live size = @enlargement + (1.0 - @enlargement) * @away

@@ -10,21 +10,29 @@
     #1f3d38;
 }
 
-/* The room shrinks in a low window, to keep the controls in sight. The variables say where the
-   screen's center is from the frame's, and how large a unit of the stage is, in the frame's units. */
+/* The room shrinks in a low window, to keep the controls in sight. */
 .room {
-  --screen-x: -723.3px;
-  --screen-y: 65px;
-  --screen-scale: 0.833;
   position: relative;
   display: grid;
-  grid-template-columns: 900fr 380fr;
   align-items: start;
   max-width: clamp(50rem, (100dvh - 20.75rem) * 2.56, 100rem);
   margin-inline: auto;
 }
 
-/* It stands under the frame, where nothing has to move to make way for it. */
+/* A cutout is carried from the screen to the frame, so portrait.css needs to know where the screen's
+   center is from the profile's, and how large a unit of the stage is. All are in the frame's units.
+   room.stet gives each picture's measurements. layouts.css gives their shares of the room's width, and
+   --stage-x and --stage-y, which lead from the frame's top left corner to the stage's. */
+.room {
+  --room-span: calc(var(--frame-width) / var(--frame-share));
+  --stage-span: calc(var(--room-span) * var(--stage-share));
+  --screen-scale: calc(var(--stage-span) / var(--stage-width));
+  --screen-x: calc(var(--stage-x) + var(--screen-from-left) * var(--screen-scale) - var(--profile-from-left));
+  --screen-y: calc(var(--stage-y) + var(--screen-from-top) * var(--screen-scale) - var(--profile-from-top));
+}
+
+/* It stands under the frame, where nothing has to move to make way for it. 14.8% is half of the
+   frame's share. */
 .open-study {
   position: absolute;
   inset: auto 14.8% 1.5% auto;

@@ -6,6 +6,7 @@
 .dark-brass { fill: #85602a }
 .casing { fill: #2b1d11 }
 .flame { fill: #ffb84d }
+.rays { fill: #ffe9b0; opacity: 0.16 }
 .halo { opacity: 0.55 }
 .flashing .flame { fill: #fff }
 .flashing .halo { opacity: 1 }

@@ -1,4 +1,5 @@
 // The furniture of the stage, in its pixels. None of it plays a part in the rules.
+import ../drawing/measures { lantern_y, lit_radius, screen_y }
 
 pub view PaperScreen() {
   <g>
@@ -15,7 +16,7 @@ pub view PaperScreen() {
 
 // A magic lantern, seen from behind.
 pub view Lantern(is_flashing: Bool) {
-  <g transform="translate(0 212)" class.flashing={is_flashing}>
+  <g transform="translate(0 {lantern_y})" class.flashing={is_flashing}>
     <circle class="halo" r="74" fill="url(#halo)"/>
     <path class="dark-brass" d="M-30 38l10-14h40l10 14zM-7-44h14v18h-14z"/>
     <path class="brass" d="M-13-43q13-14 26 0z"/>
@@ -27,6 +28,18 @@ pub view Lantern(is_flashing: Bool) {
     <circle class="brass" r="4.5"/>
   </g>
 }
+
+// The lantern's rays spread until they just touch the lit circle, on either side.
+fn rays_path() -> Text {
+  sine = lit_radius / (lantern_y - screen_y)
+  x = (lit_radius * (1.0 - sine * sine).sqrt()).round()
+  y = (screen_y + lit_radius * sine).round()
+  "M0 {lantern_y}L{-x} {y}A{lit_radius} {lit_radius} 0 0 0 {x} {y}z"
+}
+
+expect rays_path() == "M0 212L-115 85A156 156 0 0 0 115 85z"
+
+pub view Rays() { <path class="rays" d={rays_path()}/> }
 
 pub view Cushions() {
   <g>

@@ -1,12 +1,11 @@
 // The paper screen, with the light and the shadow that fall on it.
-import ../drawing/paths { pixels_per_meter }
+import ../drawing/measures { lit_radius }
+import ../drawing/paths
 import ../game
-import ../rules/shadows { light_radius }
+import ../rules/shadows
 import ../rules/tosses { Toss }
 import ./scenery { PaperScreen }
 import ./scissors { Scissors }
-
-const radius = light_radius * pixels_per_meter
 
 pub view Screen() {
   <g>
@@ -16,11 +15,11 @@ pub view Screen() {
         <stop offset="0.75" stop-color="#ecd191"/>
         <stop offset="1" stop-color="#cfa862"/>
       </radialGradient>
-      <clipPath id="lit"><circle r={radius}/></clipPath>
+      <clipPath id="lit"><circle r={lit_radius}/></clipPath>
     </defs>
     <PaperScreen/>
-    <circle r={radius} fill="url(#lamplight)"/>
-    <circle class="glare" class.flashing={game.is_flashing} r={radius}/>
+    <circle r={lit_radius} fill="url(#lamplight)"/>
+    <circle class="glare" class.flashing={game.is_flashing} r={lit_radius}/>
     if game.sitting.toss is some(toss) and toss.phase is not :laying | :finished {
       <CastShadow toss={toss}/>
     }

@@ -3,11 +3,10 @@
 
 /* The flash shines through it, so that its shadow shows. */
 .object.caught { opacity: 0.75 }
-.rays { fill: #ffe9b0; opacity: 0.16 }
 .flash { opacity: 0; pointer-events: none }
 
 @media (prefers-reduced-motion: no-preference) {
-  .flash { animation: flash 0.55s ease-out }
+  .flash { animation: flash var(--flash-time) ease-out }
   .object.held { animation: fetched 0.4s }
 }
 

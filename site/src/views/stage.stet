@@ -1,23 +1,17 @@
 // The room where things are thrown. Its origin is the middle of the beam.
+import ../drawing/measures { screen_y, stage_box }
 import ../drawing/paths
 import ../drawing/solid { LifeSize }
 import ../game
 import ../rules/geometry { Point, Pose, Rotation, xy, xyz }
 import ../rules/throws { hand }
+import ../rules/tosses { flash_seconds }
 import ./arc { Arc }
-import ./scenery { Cushions, Hand, Lantern }
+import ./scenery { Cushions, Hand, Lantern, Rays }
 import ./screen { Screen, ShadowsEdge }
 
-// It holds every legal throw of every object, and those land well to the right of the beam. If this
-// changes, so does the screen's place in room.css.
-const left = -440.0
-const top = -350.0
-const width = 1080.0
-const height = 600.0
 const held: Pose = Pose { turn: Rotation.identity(), at: xyz(hand.x, hand.y, 0) }
-
-// The screen is farther away than the throw, so it appears a little higher.
-const on_screen = "translate(0 -20)"
+const on_screen: Text = "translate(0 {screen_y})"
 
 // The press that took hold of the knob, and where the knob was then.
 data Grip { pointer: Int, pressed_at: Point, peak: Point }
@@ -37,7 +31,7 @@ pub view Stage() {
 
   fn drag(event: PointerEvent) {
     if @grip is some(grip) and grip.pointer == event.id {
-      meters_per_pixel = width / event.width / paths.pixels_per_meter
+      meters_per_pixel = stage_box.width / event.width / paths.pixels_per_meter
       game.move_peak(grip.peak + (in_window(event) - grip.pressed_at) * meters_per_pixel)
     }
   }
@@ -48,7 +42,7 @@ pub view Stage() {
 
   <svg
     class="stage"
-    viewBox="{left} {top} {width} {height}"
+    viewBox={stage_box.attribute()}
     role="img"
     aria-label="The {game.commission.object.noun}, the lamp and the paper screen"
     on.pointermove={drag(event)}
@@ -62,9 +56,17 @@ pub view Stage() {
         <stop offset="1" stop-color="#ffe9b0" stop-opacity="0"/>
       </radialGradient>
     </defs>
-    if game.is_flashing { <circle class="flash" cy="-20" r="620" fill="url(#halo)"/> }
+    if game.is_flashing {
+      <circle
+        class="flash"
+        style.--flash-time="{flash_seconds}s"
+        cy={screen_y}
+        r="620"
+        fill="url(#halo)"
+      />
+    }
     <g transform={on_screen}><Screen/></g>
-    <path class="rays" d="M0 212L-115 85A156 156 0 0 0 115 85z"/>
+    <Rays/>
     <g transform={paths.translation(hand + xy(0, @underside))}>
       <Hand has_let_go={game.is_throwing and not @is_back_in_hand}/>
     </g>
