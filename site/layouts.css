@@ -1,4 +1,4 @@
-/* All that depends on the window's size. No other sheet asks about it.
+/* The layouts. No other sheet has a query about the window's size.
 
    Layout        The frame          The dials                  Throw
    wide          beside the stage   in a row under the room    by the dials

@@ -1,5 +1,5 @@
 // The way through the book, by Next profile, and on to the strangers.
-import test_tabs { css }
+import test_tabs { css, wait }
 import ./playing {
   choose, copy_the_cutter, dial_values, finished_album, invite_a_stranger, open_quietly, set_dials,
   store_attempt, throw_and_skip, throw_with_spin, usual_dials,
@@ -8,6 +8,21 @@ import ./rules/commissions { book }
 import ./rules/throws { Throw }
 
 with test_tabs
+
+test "the README's first profile goes as it says" {
+  tab = open_quietly()
+  throw_and_skip(tab)
+  expect tab.texts(css(".caption, .score")) == ["The High Kick", "34% overlap"]
+  tab.click("Study the tumble")
+  tab.type("Trial spin", "-36")
+  expect tab.texts(css(".winder .reading")) == ["36 rpm back"]
+  tab.click("Use this spin")
+  wait(1s)
+  throw_and_skip(tab)
+  expect tab.texts(css(".tally, .score")) == ["3 of 36 stars", "100% overlap"]
+  tab.click("Next profile")
+  expect tab.texts(css(".caption")) == ["The Last Drop"]
+}
 
 test "a star opens the way to the next profile, which starts afresh" {
   tab = open_quietly()

@@ -5,6 +5,7 @@ import ./playing { open_quietly, throw_and_skip, throw_with_spin }
 
 with test_tabs
 
+// Where one part lies, as seen from another.
 fn lies(tab: BrowserTab, selector: Str, other: Str) -> Str {
   (box, beside) = (place_of(tab, selector), place_of(tab, other))
   if box.x > beside.x + beside.width - 1.0 { return "beside" }
